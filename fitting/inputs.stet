@@ -1,0 +1,87 @@
+// The caller's points, scaled and gathered by distinct x. Each distinct x is called an input.
+
+import ../bends { Point }
+import ./line { Line }
+import ./scale { Scale }
+
+// Residuals below this share of the standard deviation of y may be our own rounding.
+const resolution = 1e-10
+
+pub type Inputs {
+  // Strictly rising.
+  pub readonly xs: List<F64>,
+  pub readonly point_count: Size,
+  // An error this small is only rounding, so no fit counts as better than one that reaches it.
+  pub readonly error_floor: F64,
+  pub readonly x_scale: Scale,
+  pub readonly y_scale: Scale,
+  pub readonly weight_scale: Scale,
+  // A segment tree. Input i is at xs.size + i, and node n merges nodes 2n and 2n + 1.
+  tree: List<Line>,
+}
+
+pub fn Inputs.new(take points: List<Point>) -> Inputs {
+  require not points.is_empty(), points.all(point => point.weight > 0.0)
+
+  // Ties are sorted too, so that even the rounding doesn't depend on the caller's order.
+  points.sort_by(point => (point.x, point.y, point.weight))
+  x_scale = Scale.covering(points.map(point => point.x))
+  y_scale = Scale.covering(points.map(point => point.y))
+  weight_scale = Scale.around(0.0, points.map(point => point.weight))
+
+  var leaves = List<Line>(), rounding_error = 0.0
+  for repeats in points.chunks_by(point => x_scale.apply(point.x)) {
+    var leaf = Line {}
+    for point in repeats {
+      weight = weight_scale.apply(point.weight)
+      leaf = leaf.merged(Line.of_point(x_scale.apply(point.x), y_scale.apply(point.y), weight))
+      last_digit = y_scale.apply_distance(point.y * F64.epsilon())
+      rounding_error += weight * last_digit * last_digit
+    }
+
+    leaves.push(leaf)
+  }
+
+  tree = merge_upward(leaves)
+  total_error = tree[1].with_slope(0.0).error
+  Inputs {
+    xs: leaves.map(leaf => leaf.mean_x),
+    point_count: points.size,
+    error_floor: if total_error == 0.0 {
+      F64.smallest_normal()
+    } else {
+      rounding_error + total_error * resolution * resolution
+    },
+    x_scale,
+    y_scale,
+    weight_scale,
+    tree,
+  }
+}
+
+fn merge_upward(leaves: [Line]) -> List<Line> {
+  var tree = List.filled(leaves.size, Line {})
+  tree.extend(leaves)
+  for node in reverse 1..leaves.size { tree[node] = tree[2 * node].merged(tree[2 * node + 1]) }
+  tree
+}
+
+pub fn Inputs.count(self) -> Size { @xs.size }
+
+// The points at one input.
+pub fn Inputs.at(self, index: Int) -> Line { @tree[@xs.size + index] }
+
+// The best line through the inputs from..to, in logarithmic time.
+pub fn Inputs.line(self, from: Int, to: Int) -> Line {
+  require 0 <= from <= to <= @xs.size
+
+  var line = Line {}, low = @xs.size + from, high = @xs.size + to
+  while low < high {
+    if low % 2 == 1 { line = line.merged(@tree[low]) }
+    if high % 2 == 1 { line = line.merged(@tree[high - 1]) }
+    low = (low + 1) / 2
+    high /= 2
+  }
+
+  line
+}

@@ -1,0 +1,13 @@
+test "values come back exactly, from within -1..1" (counts: List<i16>) {
+  offset = each(0.0, 1.7e9, -1e15)
+  unit = each(0.1, 1e-200, 1e290)
+  values = counts.map(count => (offset + F64(count)) * unit) + [offset * unit]
+  scale = Scale.covering(values)
+  for value in values {
+    expect scale.apply(value).abs() < 1.0 and scale.restore(scale.apply(value)) == value
+  }
+}
+
+test "a large shared offset is taken out" {
+  expect Scale.covering([1.7e9, 1.7e9 + 3.0]).apply(1.7e9 + 3.0) == 0.75
+}
