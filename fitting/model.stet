@@ -1,0 +1,65 @@
+// The best connected segments for given bend positions. Finding the positions is left to others.
+
+import ./inputs { Inputs }
+import ./line { Line }
+
+// A bend's position, somewhere in the gap xs[split - 1]..=xs[split]. The inputs before `split`
+// belong to the segments on its left, so an input that's right at a bend counts for one side only.
+pub data Knot { split: Int, x: F64 }
+
+// Knots from left to right, with the weighted sum of squared residuals of their best segments.
+// Segment i ends at knot i.
+pub data Chain { knots: List<Knot>, error: F64 }
+
+pub data Model { inputs: read Inputs, min_inputs: Size, flat_first: Bool, flat_last: Bool }
+
+// A segment's slope, if it isn't free.
+pub fn Model.fixed_slope(self, segment: Int, knot_count: Int) -> F64? {
+  is_flat = (@flat_first and segment == 0) or (@flat_last and segment == knot_count)
+  if is_flat { 0.0 } else { none }
+}
+
+// The inputs that belong to a segment, as from..to.
+pub fn Model.span(self, knots: [Knot], segment: Int) -> (Int, Int) {
+  from = if segment == 0 { 0 } else { knots[segment - 1].split }
+  to = if segment == knots.size { @inputs.count() } else { knots[segment].split }
+  (from, to)
+}
+
+// A segment's best line through its own points and the given anchors.
+pub fn Model.line(self, knots: [Knot], segment: Int, anchors: Line) -> Line {
+  (from, to) = @span(knots, segment)
+  @inputs.line(from, to).merged(anchors).with_slope(@fixed_slope(segment, knots.size))
+}
+
+// For each segment, the anchor that stands for all the segments on its left.
+pub fn Model.left_anchors(self, knots: [Knot]) -> List<Line> {
+  var anchors = List.filled(knots.size + 1, Line {})
+  for i, knot in knots {
+    anchors[i + 1] = @line(knots, i, anchors[i]).anchor_at(knot.x)
+  }
+
+  anchors
+}
+
+// For each segment, the anchor that stands for all the segments on its right.
+pub fn Model.right_anchors(self, knots: [Knot]) -> List<Line> {
+  var anchors = List.filled(knots.size + 1, Line {})
+  for i, knot in reverse knots {
+    anchors[i] = @line(knots, i + 1, anchors[i + 1]).anchor_at(knot.x)
+  }
+
+  anchors
+}
+
+// Each segment's line in the best connected fit.
+pub fn Model.lines(self, knots: [Knot]) -> List<Line> {
+  left = @left_anchors(knots)
+  right = @right_anchors(knots)
+  List.filled_by(knots.size + 1, i => @line(knots, i, left[i].merged(right[i])))
+}
+
+pub fn Model.chain(self, take knots: List<Knot>) -> Chain {
+  error = @line(knots, knots.size, @left_anchors(knots)[knots.size]).error
+  Chain { knots, error }
+}

@@ -1,0 +1,29 @@
+// Points for the tests to fit.
+
+import random
+import ../bends { Point }
+
+// Points on a curve at x = 0, 1, 2 and so on, with normal noise of the given size.
+pub fn along(count: Size, noise: F64, seed: Int, curve: fn(F64) -> F64) -> List<Point> {
+  var rng = random.new(seed)
+  List.filled_by(count, i => Point { x: F64(i), y: curve(F64(i)) + noise * rng.normal() })
+}
+
+// Shuffled points near a line that bends at random, with uneven gaps, weights and repeats.
+pub fn ragged(input_count: Size, seed: Int) -> List<Point> {
+  var rng = random.new(seed), points = List<Point>(), x = -5.0, y = 0.0, slope = 0.0
+  noise = [0.05, 0.3, 1.5][rng.below(3)]
+  for _ in 0..input_count {
+    run = 0.1 + 2.0 * rng.float()
+    x += run
+    y += slope * run
+    if rng.chance(min(0.5, 3.0 / F64(input_count))) { slope = 2.0 * rng.normal() }
+    for _ in 0..if rng.chance(0.2) { 2 } else { 1 } {
+      weight = 0.25 + 3.0 * rng.float()
+      points.push(Point { x, y: y + noise * rng.normal() / weight.sqrt(), weight })
+    }
+  }
+
+  rng.shuffle(edit points)
+  points
+}
