@@ -52,3 +52,59 @@ fn columns(x: F64, bends: [F64], flats: Flats) -> List<F64> {
 pub fn fit_at(points: [Point], bends: [F64], flats: Flats) -> Solution {
   regress(points, x => columns(x, bends, flats))
 }
+
+pub fn distinct_xs(points: [Point]) -> List<F64> {
+  var xs = points.filter(point => point.weight > 0.0).map(point => point.x).sorted()
+  xs.dedup()
+  xs
+}
+
+// Where a bend may be: at one input if low == high, or else between two.
+data Spot { low: F64, high: F64 }
+
+// The least error of any fit with this many bends, by trying every spot for every bend.
+pub fn least_error(points: [Point], bend_count: Int, min_inputs: Int, flats: Flats) -> F64 {
+  least_error_after([], distinct_xs(points), points, bend_count, min_inputs, flats)
+}
+
+fn least_error_after(
+  spots: [Spot],
+  unused: [F64],
+  points: [Point],
+  bend_count: Int,
+  min_inputs: Int,
+  flats: Flats,
+) -> F64 {
+  if spots.size == bend_count { return error_in(spots, points, flats) }
+
+  var least = F64.infinity()
+  for used in min_inputs..=unused.size - min_inputs {
+    (low, high) = (unused[used - 1], unused[used])
+    for spot in [Spot { low, high: low }, Spot { low, high }, Spot { low: high, high }] {
+      error =
+        least_error_after(spots + [spot], unused[used..], points, bend_count, min_inputs, flats)
+      least = min(least, error)
+    }
+  }
+
+  least
+}
+
+// Lets the fit jump at each bend that's between inputs, and then moves the bend to where the two
+// lines cross. The error is infinite if that's outside its spot.
+fn error_in(spots: [Spot], points: [Point], flats: Flats) -> F64 {
+  var bends = spots.map(spot => spot.low)
+  broken = regress(points, x => {
+    jumps = spots.map(spot => if spot.low < spot.high <= x { 1.0 } else { 0.0 })
+    columns(x, bends, flats) + jumps
+  })
+
+  for i, spot in spots {
+    if spot.low == spot.high { continue }
+    jump = broken.coefficients[spots.size + 2 + i]
+    bends[i] += jump / (broken.coefficients[i] - broken.coefficients[i + 1])
+    if not (spot.low <= bends[i] <= spot.high) { return F64.infinity() }
+  }
+
+  fit_at(points, bends, flats).error
+}

@@ -1,0 +1,62 @@
+// Finds the best place for one knot, exactly, while all the others stay where they are.
+
+import ./inputs { Inputs }
+import ./line { Line }
+import ./model { Chain, Knot, Model }
+
+// A place for the knot, and the whole chain's error with the knot there.
+pub data Placement { knot: Knot, error: F64 }
+
+// The inputs from..to, which the knot divides into two segments, and what holds those two in place.
+pub data Stretch {
+  from: Int,
+  to: Int,
+  left_anchor: Line,
+  right_anchor: Line,
+  left_slope: F64?,
+  right_slope: F64?,
+}
+
+// The best place in each gap, for the splits first..=last. It takes constant time for each.
+pub fn Stretch.placements(self, inputs: Inputs, first: Int, last: Int) -> List<Placement> {
+  if last < first { return [] }
+
+  var rights = List.filled(last - first + 1, inputs.line(last, @to).merged(@right_anchor))
+  for i in reverse 0..last - first { rights[i] = rights[i + 1].merged(inputs.at(first + i)) }
+
+  var placements = List<Placement>(), passed = inputs.line(@from, first).merged(@left_anchor)
+  for split in first..=last {
+    left = passed.with_slope(@left_slope)
+    right = rights[split - first].with_slope(@right_slope)
+    x = left.best_join(right, inputs.xs[split - 1], inputs.xs[split])
+    placements.push(Placement { knot: Knot { split, x }, error: left.error_joined(right, x) })
+    passed = passed.merged(inputs.at(split))
+  }
+
+  placements
+}
+
+// Adds a knot where it helps most. Returns none if no segment has enough inputs to be divided.
+pub fn add_knot(model: Model, take knots: List<Knot>) -> Chain? {
+  left_anchors = model.left_anchors(knots)
+  right_anchors = model.right_anchors(knots)
+  var finalists = List<Placement>()
+  for segment in 0..=knots.size {
+    (from, to) = model.span(knots, segment)
+    stretch = Stretch {
+      from,
+      to,
+      left_anchor: left_anchors[segment],
+      right_anchor: right_anchors[segment],
+      left_slope: model.fixed_slope(segment, knots.size + 1),
+      right_slope: model.fixed_slope(segment + 1, knots.size + 1),
+    }
+
+    placements = stretch.placements(model.inputs, from + model.min_inputs, to - model.min_inputs)
+    if placements.min_by(placement => placement.error) is some(best) { finalists.push(best) }
+  }
+
+  winner = try finalists.min_by(placement => placement.error)
+  knots.insert(knots.partition_point(knot => knot.split < winner.knot.split), winner.knot)
+  model.chain(knots)
+}
