@@ -70,10 +70,15 @@ pub fn Line.error_joined(self, other: Line, x: F64) -> F64 {
   @error + other.error + miss * miss / (@variance_at(x) + other.variance_at(x))
 }
 
+// Where two lines cross, worked out from a nearby x. It isn't finite if they're parallel.
+pub fn Line.crossing(self, other: Line, near: F64) -> F64 {
+  near + (other.height_at(near) - @height_at(near)) / (@slope - other.slope)
+}
+
 // The x from low to high at which it costs least to join two lines. That's where they cross, or
 // else at an end, since the cost has no other local minimum (Hudson, 1966).
 pub fn Line.best_join(self, other: Line, low: F64, high: F64) -> F64 {
-  crossing = low + (other.height_at(low) - @height_at(low)) / (@slope - other.slope)
+  crossing = @crossing(other, low)
   if low <= crossing <= high { return crossing }
   if @error_joined(other, low) <= @error_joined(other, high) { low } else { high }
 }

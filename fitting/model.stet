@@ -5,11 +5,25 @@ import ./line { Line }
 
 // A bend's position, somewhere in the gap xs[split - 1]..=xs[split]. The inputs before `split`
 // belong to the segments on its left, so an input that's right at a bend counts for one side only.
-pub data Knot { split: Int, x: F64 }
+pub data Knot {
+  split: Int,
+  x: F64,
+  // Frees the two segments from meeting at x, for long enough to see where they'd cross.
+  is_loose: Bool = false,
+}
+
+// What the segment on one side of this knot asks of the segment on the other.
+pub fn Knot.anchor(self, line: Line) -> Line {
+  if @is_loose { Line { error: line.error } } else { line.anchor_at(@x) }
+}
 
 // Knots from left to right, with the weighted sum of squared residuals of their best segments.
 // Segment i ends at knot i.
 pub data Chain { knots: List<Knot>, error: F64 }
+
+pub fn Chain.keep_better(edit self, take other: Chain) {
+  if other.error < @error { self = other }
+}
 
 pub data Model { inputs: read Inputs, min_inputs: Size, flat_first: Bool, flat_last: Bool }
 
@@ -35,9 +49,7 @@ pub fn Model.line(self, knots: [Knot], segment: Int, anchors: Line) -> Line {
 // For each segment, the anchor that stands for all the segments on its left.
 pub fn Model.left_anchors(self, knots: [Knot]) -> List<Line> {
   var anchors = List.filled(knots.size + 1, Line {})
-  for i, knot in knots {
-    anchors[i + 1] = @line(knots, i, anchors[i]).anchor_at(knot.x)
-  }
+  for i, knot in knots { anchors[i + 1] = knot.anchor(@line(knots, i, anchors[i])) }
 
   anchors
 }
@@ -46,7 +58,7 @@ pub fn Model.left_anchors(self, knots: [Knot]) -> List<Line> {
 pub fn Model.right_anchors(self, knots: [Knot]) -> List<Line> {
   var anchors = List.filled(knots.size + 1, Line {})
   for i, knot in reverse knots {
-    anchors[i] = @line(knots, i + 1, anchors[i + 1]).anchor_at(knot.x)
+    anchors[i] = knot.anchor(@line(knots, i + 1, anchors[i + 1]))
   }
 
   anchors

@@ -17,6 +17,24 @@ pub data Stretch {
   right_slope: F64?,
 }
 
+// The stretch that one of a chain's knots divides.
+pub fn Stretch.around(
+  model: Model,
+  knots: [Knot],
+  index: Int,
+  left_anchor: Line,
+  right_anchor: Line,
+) -> Stretch {
+  Stretch {
+    from: model.span(knots, index).0,
+    to: model.span(knots, index + 1).1,
+    left_anchor,
+    right_anchor,
+    left_slope: model.fixed_slope(index, knots.size),
+    right_slope: model.fixed_slope(index + 1, knots.size),
+  }
+}
+
 // The best place in each gap, for the splits first..=last. It takes constant time for each.
 pub fn Stretch.placements(self, inputs: Inputs, first: Int, last: Int) -> List<Placement> {
   if last < first { return [] }

@@ -1,0 +1,85 @@
+// Moves a chain's knots to lower its error. No move leaves a segment short of inputs.
+
+import ./line { Line }
+import ./model { Chain, Knot, Model }
+import ./scan { Stretch }
+
+// How many gaps a knot may slide in one round. It keeps a round cheap on large data.
+const slide_reach = 32
+
+// Refining ends when a round gains less than this share of the error.
+const least_gain = 1e-9
+
+// A few rounds nearly always do. This stops a chain that keeps creeping along a shallow valley.
+const max_rounds = 100
+
+// Refines a chain as far as we can. Each round scans all of the data once for each knot.
+pub fn refine(model: Model, take start: Chain) -> Chain {
+  until_settled(polish(model, start), (edit chain) => {
+    for i in 0..chain.knots.size {
+      var others = chain.knots
+      _ = others.remove(i)
+      moved = scan.add_knot(model, others) else panic("the knot's old place has room for it")
+      if moved.error < chain.error { chain = polish(model, moved) }
+    }
+  })
+}
+
+// Refines a chain by nearby moves only, whose cost hardly grows with the data.
+pub fn polish(model: Model, take start: Chain) -> Chain {
+  until_settled(start, (edit chain) => {
+    chain.keep_better(slide_each(model, chain.knots))
+    chain.keep_better(move_to_crossings(model, chain.knots))
+  })
+}
+
+fn until_settled(take chain: Chain, round: fn(edit Chain)) -> Chain {
+  for _ in 0..max_rounds {
+    target = chain.error * (1.0 - least_gain)
+    round(edit chain)
+    if not (chain.error < target) { break }
+  }
+
+  chain
+}
+
+// Moves each knot in turn to the best place near it.
+fn slide_each(model: Model, take knots: List<Knot>) -> Chain {
+  right_anchors = model.right_anchors(knots)
+  var left_anchor = Line {}
+  for i in 0..knots.size {
+    stretch = Stretch.around(model, knots, i, left_anchor, right_anchors[i + 1])
+    first = max(stretch.from + model.min_inputs, knots[i].split - slide_reach)
+    last = min(stretch.to - model.min_inputs, knots[i].split + slide_reach)
+    placements = stretch.placements(model.inputs, first, last)
+    if placements.min_by(placement => placement.error) is some(best) { knots[i] = best.knot }
+    left_anchor = knots[i].anchor(model.line(knots, i, left_anchor))
+  }
+
+  model.chain(knots)
+}
+
+// Knots that depend on each other only creep toward their best places when they take turns. This
+// gets there at once: it fits the segments apart, and moves each knot to where its two lines cross.
+// A knot that would leave its gap is pinned at the edge, and the rest are fitted again.
+fn move_to_crossings(model: Model, start: [Knot]) -> Chain {
+  xs = model.inputs.xs
+  var knots = start.map(knot => loose_within_gap(xs, knot.split, knot.x))
+  for _ in 0..start.size {
+    lines = model.lines(knots)
+    loose_count = knots.count(knot => knot.is_loose)
+    for i, edit knot in knots {
+      if knot.is_loose {
+        knot = loose_within_gap(xs, knot.split, lines[i].crossing(lines[i + 1], knot.x))
+      }
+    }
+
+    if knots.count(knot => knot.is_loose) == loose_count { break }
+  }
+
+  model.chain(knots.map(knot => Knot { ..knot, is_loose: false }))
+}
+
+fn loose_within_gap(xs: [F64], split: Int, x: F64) -> Knot {
+  Knot { split, x: x.clamp(xs[split - 1], xs[split]), is_loose: xs[split - 1] < x < xs[split] }
+}
