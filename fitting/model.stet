@@ -25,6 +25,8 @@ pub fn Chain.keep_better(edit self, take other: Chain) {
   if other.error < @error { self = other }
 }
 
+pub fn Chain.knots_without(self, index: Int) -> List<Knot> { @knots[..index] + @knots[index + 1..] }
+
 pub data Model { inputs: read Inputs, min_inputs: Size, flat_first: Bool, flat_last: Bool }
 
 // A segment's slope, if it isn't free.
@@ -74,4 +76,20 @@ pub fn Model.lines(self, knots: [Knot]) -> List<Line> {
 pub fn Model.chain(self, take knots: List<Knot>) -> Chain {
   error = @line(knots, knots.size, @left_anchors(knots)[knots.size]).error
   Chain { knots, error }
+}
+
+// The number of points, less one for the height, each knot and each slope that isn't flat.
+pub fn Model.degrees_of_freedom(self, knot_count: Int) -> Int {
+  flat_count = min(Int(@flat_first) + Int(@flat_last), knot_count + 1)
+  @inputs.point_count - (2 * knot_count + 2 - flat_count)
+}
+
+// Whether each segment can have its inputs, with a point left over to measure the noise by.
+pub fn Model.has_room_for(self, knot_count: Int) -> Bool {
+  @inputs.count() / (knot_count + 1) >= @min_inputs and @degrees_of_freedom(knot_count) >= 1
+}
+
+// The variance of the noise at a point of weight 1, if the chain is right.
+pub fn Model.variance(self, chain: Chain) -> F64 {
+  max(chain.error, @inputs.error_floor) / F64(@degrees_of_freedom(chain.knots.size))
 }

@@ -1,5 +1,6 @@
 // Moves a chain's knots to lower its error. No move leaves a segment short of inputs.
 
+import ./combine
 import ./line { Line }
 import ./model { Chain, Knot, Model }
 import ./scan { Stretch }
@@ -17,17 +18,18 @@ const max_rounds = 100
 pub fn refine(model: Model, take start: Chain) -> Chain {
   until_settled(polish(model, start), (edit chain) => {
     for i in 0..chain.knots.size {
-      var others = chain.knots
-      _ = others.remove(i)
-      moved = scan.add_knot(model, others) else panic("the knot's old place has room for it")
+      // Two knots may straddle one true bend, so the others settle before this one goes back in.
+      others = polish(model, model.chain(chain.knots_without(i)))
+      moved = scan.add_knot(model, others.knots) else continue
       if moved.error < chain.error { chain = polish(model, moved) }
     }
   })
 }
 
-// Refines a chain by nearby moves only, whose cost hardly grows with the data.
+// Refines a chain only by moves whose cost hardly grows with the data.
 pub fn polish(model: Model, take start: Chain) -> Chain {
   until_settled(start, (edit chain) => {
+    shift_together(model, edit chain)
     chain.keep_better(slide_each(model, chain.knots))
     chain.keep_better(move_to_crossings(model, chain.knots))
   })
@@ -41,6 +43,34 @@ fn until_settled(take chain: Chain, round: fn(edit Chain)) -> Chain {
   }
 
   chain
+}
+
+// Tries the knots a stride to the left or right in every combination, with ever shorter strides.
+// So knots that are packed as close as they may be can still move as a group.
+fn shift_together(model: Model, edit chain: Chain) {
+  if chain.knots.is_empty() { return }
+
+  var stride = model.inputs.count() / (2 * chain.knots.size)
+  while stride > 0 {
+    candidates = chain.knots.map(knot => shifts(model, knot, stride))
+    for shifted in combine.best_chains(model, candidates) { chain.keep_better(shifted) }
+    stride /= 2
+  }
+}
+
+// The knot, and the same share of the way across the gaps that are a stride away.
+fn shifts(model: Model, knot: Knot, stride: Int) -> List<Knot> {
+  xs = model.inputs.xs
+  share = (knot.x - xs[knot.split - 1]) / (xs[knot.split] - xs[knot.split - 1])
+  var knots: List<Knot> = [knot]
+  for split in [knot.split - stride, knot.split + stride] {
+    if model.min_inputs <= split <= xs.size - model.min_inputs {
+      x = xs[split - 1] + share * (xs[split] - xs[split - 1])
+      knots.push(Knot { split, x: min(x, xs[split]) })  // Rounding could carry x past the gap.
+    }
+  }
+
+  knots
 }
 
 // Moves each knot in turn to the best place near it.

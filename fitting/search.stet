@@ -1,0 +1,40 @@
+// Searches for the best chain with a given number of knots.
+
+import ./combine
+import ./model { Chain, Knot, Model }
+import ./refine { polish, refine }
+import ./scan
+
+// How many candidates the coarse scan tries for each knot.
+const grid_size = 64
+
+// The best chain that we can find with one knot more than `fewer`. The error has many local minima,
+// so this tries many starts.
+pub fn with_one_more(model: Model, fewer: Chain) -> Chain {
+  require (fewer.knots.size + 2) * model.min_inputs <= model.inputs.count()
+
+  count = fewer.knots.size + 1
+  coarse = combine.best_chains(model, List.filled_by(count, i => grid(model, i, count)))
+  polished = coarse.map(chain => polish(model, chain))
+  start = polished.min_by(chain => chain.error) else panic("the grid has room for every knot")
+  var best = refine(model, start)
+  if scan.add_knot(model, fewer.knots) is some(grown) { best.keep_better(refine(model, grown)) }
+  best
+}
+
+// Candidates for one knot of `count`, spread evenly by rank over all the places where it may be.
+// Both extremes are among them, so there's always a choice that has room for every knot.
+fn grid(model: Model, index: Int, count: Int) -> List<Knot> {
+  first = (index + 1) * model.min_inputs
+  last = model.inputs.count() - (count - index) * model.min_inputs
+  xs = model.inputs.xs
+
+  // Each gap is tried at its start, middle and end, unless that makes too many.
+  place_count = 3 * (last - first + 1)
+  size = min(grid_size, place_count)
+  List.filled_by(size, i => {
+    place = i * (place_count - 1) / (size - 1)
+    split = first + place / 3
+    Knot { split, x: [xs[split - 1], (xs[split - 1] + xs[split]) / 2.0, xs[split]][place % 3] }
+  })
+}

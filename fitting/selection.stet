@@ -1,0 +1,58 @@
+// Decides how many knots the data can support.
+
+import ./model { Chain, Model }
+import ./refine { polish, refine }
+import ./search
+
+// The best chain found for each number of knots from 0 up. It stops when there's no room for more,
+// or `lookahead` counts in a row have failed to beat the best score.
+pub fn contenders(model: Model, penalty: F64, max_knots: Int?, lookahead: Int) -> List<Chain> {
+  var chains: List<Chain> = [model.chain([])]
+  for count in 1..model.inputs.count() {
+    fewer = chains[count - 1]
+    is_allowed = model.has_room_for(count) and count <= (max_knots else count)
+    is_promising = fewer.error > model.inputs.error_floor
+      and count - winner(scores(model, chains, penalty)) <= lookahead
+    if not (is_allowed and is_promising) { break }
+
+    chains.push(search.with_one_more(model, fewer))
+    improve_shorter(model, edit chains)
+  }
+
+  chains
+}
+
+// A knot would look useful if the search had merely done badly without it. So this tries dropping
+// each knot of the longest chain, and goes on downward for as long as that finds better chains.
+fn improve_shorter(model: Model, edit chains: [Chain]) {
+  for count in reverse 2..chains.size - 1 {
+    longer = chains[count + 1]
+    shorter = List.filled_by(count + 1, i => polish(model, model.chain(longer.knots_without(i))))
+    best = shorter.min_by(chain => chain.error) else panic("there's a knot to drop")
+    if not (best.error < chains[count].error) { return }
+    chains[count] = refine(model, best)
+  }
+}
+
+// Each chain's penalized score, where the first chain's is 0 and lower is better. It's the Bayesian
+// information criterion, but with the error divided by the degrees of freedom, which keeps a
+// handful of points from being fitted with as many knots as they have room for.
+pub fn scores(model: Model, chains: [Chain], penalty: F64) -> List<F64> {
+  point_count = F64(model.inputs.point_count)
+  chains.map(chain => {
+    misfit = point_count * (model.variance(chain) / model.variance(chains[0])).ln()
+    misfit + penalty * F64(chain.knots.size) * point_count.ln()
+  })
+}
+
+// The position of the lowest score. A tie goes to the earlier one, which has fewer knots.
+pub fn winner(scores: [F64]) -> Int {
+  require not scores.is_empty()
+
+  var best = 0
+  for i, score in scores {
+    if score < scores[best] { best = i }
+  }
+
+  best
+}
