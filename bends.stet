@@ -1,7 +1,127 @@
-// Fits connected straight segments to weighted points, and finds where they bend.
+// Fits connected straight segments to weighted points, and finds where they bend. Start at `fit`.
 
 pub module
+
+import ./fitting/inputs { Inputs }
+import ./fitting/model { Model }
+import ./fitting/report
+import ./fitting/selection
 
 // One observation. Weights are relative precisions: a point of weight 4 is taken to be half as
 // noisy as one of weight 1, as the mean of four readings is. A point of weight 0 is left out.
 pub data Point { x: F64, y: F64, weight: F64 = 1.0 }
+
+pub data Options {
+  // Gives the segment with the smallest xs a slope of 0.
+  flat_first: Bool = false,
+  // Gives the segment with the largest xs a slope of 0.
+  flat_last: Bool = false,
+  // The fewest distinct xs that a segment may cover, from 2 up.
+  min_inputs: Int = 3,
+  max_bends: Int? = none,
+  // Each bend adds this many times ln(the number of points) to the score.
+  penalty: F64 = 2.0,
+  // How many more bends than the best fit so far are tried, from 1 up. Some shapes only pay off
+  // when all their bends are there: a ramp takes two, a bump three and a plateau four.
+  lookahead: Int = 4,
+}
+
+// An end of a segment.
+pub data Corner { x: F64, y: F64 }
+
+pub data Segment { start: Corner, end: Corner, slope: F64 }
+
+pub data Bend { x: F64, y: F64 }
+
+pub type Fit {
+  // From the smallest x to the largest.
+  pub readonly segments: List<Segment>,
+  // Bend i joins segments i and i + 1.
+  pub readonly bends: List<Bend>,
+  // The penalized score for each number of bends that was tried. Lower is better, and no bends
+  // is 0.
+  pub readonly scores: List<F64>,
+  // The estimated standard deviation of y at a point of weight 1.
+  pub readonly noise: F64,
+}
+
+pub type Problem =
+  | not_finite(Int)       // The position of a point that has a NaN or an infinity.
+  | negative_weight(Int)  // The position of the point.
+  | bad_option(Text)      // What the option has to be.
+  | too_few_inputs
+  | too_few_points
+  | too_extreme
+
+Problem is Shown {
+  fn text(self) -> Text {
+    match self {
+      :not_finite(i) => "point {i} has a number that isn't finite"
+      :negative_weight(i) => "point {i} has a negative weight"
+      :bad_option(rule) => rule
+      :too_few_inputs => "fewer than min_inputs distinct xs have a positive weight"
+      :too_few_points => "a sloped line needs a third point to measure the noise by"
+      :too_extreme => "the points differ so much in size that the fit overflows a 64-bit float"
+    }
+  }
+}
+
+// Fits connected segments by weighted least squares, with as many bends as the points support. The
+// points may be in any order, and may share an x.
+pub fn fit(points: [Point], options: Options = Options {}) -> Fit fails Problem {
+  check_options(options)
+  check_points(points)
+
+  weighted = points.filter(point => point.weight > 0.0)
+  if weighted.is_empty() { fail :too_few_inputs }
+  inputs = Inputs.new(weighted)
+  if inputs.count() < options.min_inputs { fail :too_few_inputs }
+
+  model = Model {
+    inputs,
+    min_inputs: options.min_inputs,
+    flat_first: options.flat_first,
+    flat_last: options.flat_last,
+  }
+
+  if not model.has_room_for(0) { fail :too_few_points }
+
+  chains = selection.contenders(model, options.penalty, options.max_bends, options.lookahead)
+  scores = selection.scores(model, chains, options.penalty)
+  if not scores.all(score => score.is_finite()) { fail :too_extreme }
+
+  chain = chains[selection.winner(scores)]
+  corners = report.corners(model, chain)
+  Fit {
+    segments: report.segments(model, chain, corners),
+    bends: report.bends(chain, corners),
+    scores,
+    noise: report.noise(model, chain),
+  }
+}
+
+// The fitted y at x. Beyond the data, the nearest segment carries on.
+pub fn Fit.predict(self, x: F64) -> F64 {
+  segment = @segments[@bends.partition_point(bend => bend.x <= x)]
+  nearer = if x - segment.start.x <= segment.end.x - x { segment.start } else { segment.end }
+  nearer.y + segment.slope * (x - nearer.x)
+}
+
+fn check_options(options: Options) fails Problem {
+  if options.min_inputs < 2 { fail :bad_option("min_inputs must be at least 2") }
+  if (options.max_bends else 0) < 0 { fail :bad_option("max_bends can't be negative") }
+  if options.lookahead < 1 { fail :bad_option("lookahead must be at least 1") }
+  if not (options.penalty.is_finite() and options.penalty >= 0.0) {
+    fail :bad_option("penalty must be finite, and can't be negative")
+  }
+}
+
+fn check_points(points: [Point]) fails Problem {
+  for i, point in points {
+    if not (point.x.is_finite() and point.y.is_finite() and point.weight.is_finite()) {
+      fail :not_finite(i)
+    }
+
+    if point.weight < 0.0 { fail :negative_weight(i) }
+  }
+}

@@ -53,6 +53,20 @@ pub fn fit_at(points: [Point], bends: [F64], flats: Flats) -> Solution {
   regress(points, x => columns(x, bends, flats))
 }
 
+// The points that are left over once the bends, the height and the free slopes are fitted.
+pub fn degrees_of_freedom(points: [Point], bend_count: Int, flats: Flats) -> Int {
+  var left = points.size - bend_count - 1
+  for i in 0..=bend_count {
+    if not ((flats.first and i == 0) or (flats.last and i == bend_count)) { left -= 1 }
+  }
+
+  left
+}
+
+pub fn variance(points: [Point], bends: [F64], flats: Flats) -> F64 {
+  fit_at(points, bends, flats).error / F64(degrees_of_freedom(points, bends.size, flats))
+}
+
 pub fn distinct_xs(points: [Point]) -> List<F64> {
   var xs = points.filter(point => point.weight > 0.0).map(point => point.x).sorted()
   xs.dedup()

@@ -1,0 +1,113 @@
+import ./tests/plain { Flats }
+import ./tests/samples
+
+fn hockey_stick(x: F64) -> F64 { 5.0 + 2.0 * max(0.0, x - 12.4) }
+
+test "exact points give back their bend, between two inputs" {
+  found = fit(samples.along(30, 0.0, 1, hockey_stick), Options { flat_first: each(false, true) })
+  expect found.bends.size == 1
+  expect found.bends[0].x.is_near(12.4, 1e-12) and found.bends[0].y.is_near(5.0, 1e-12)
+  expect found.segments.map(segment => segment.slope.round_to(12)) == [0.0, 2.0]
+  for x in [-10.0, 0.0, 12.4, 20.0, 50.0] {
+    expect found.predict(x).is_near(hockey_stick(x), 1e-11)
+  }
+}
+
+test "a straight line gets no bend" {
+  slope = each(0.0, 0.1, -3.0)
+  height = each(0.0, 1e12)
+  expect fit(samples.along(40, each(0.0, 1.0), 1, x => height + slope * x)).bends.is_empty()
+}
+
+test "a zigzag gets all its bends, unless a limit or the penalty stops them" {
+  zigzag = samples.along(60, 0.1, 1, x => (x.floor_mod(20.0) - 10.0).abs())
+  expect fit(zigzag).bends.map(bend => bend.x.round()) == [10.0, 20.0, 30.0, 40.0, 50.0]
+  expect fit(zigzag, Options { max_bends: 2 }).scores.size == 3
+  expect fit(zigzag, Options { max_bends: 0 }).bends.is_empty()
+  expect fit(zigzag, Options { penalty: 1000.0 }).bends.is_empty()
+}
+
+type MinInputs = Int where 2 <= it <= 5
+
+test "every fit keeps the rules" (seed: u32, flats: Flats, min_inputs: MinInputs) {
+  points = samples.ragged(5 + seed % 14, seed)
+  xs = plain.distinct_xs(points)
+  found = fit(points, Options { flat_first: flats.first, flat_last: flats.last, min_inputs })
+  count = found.bends.size
+  expected = plain.fit_at(points, found.bends.map(bend => bend.x), flats)
+
+  expect found.segments[0].start.x == xs[0] and found.segments[count].end.x == xs[xs.size - 1]
+  for i, segment in found.segments {
+    expect xs.count(x => segment.start.x <= x <= segment.end.x) >= min_inputs
+    expect segment.slope.is_near(expected.coefficients[i], 1e-6)
+    rise = segment.end.y - segment.start.y
+    expect rise.is_near(segment.slope * (segment.end.x - segment.start.x), 1e-9)
+    if (flats.first and i == 0) or (flats.last and i == count) {
+      expect segment.slope == 0.0 and rise == 0.0
+    }
+  }
+
+  error = points.sum(point => point.weight * (point.y - found.predict(point.x)).powi(2))
+  expect error.is_near(expected.error, 1e-8 * error)
+  variance = plain.variance(points, found.bends.map(bend => bend.x), flats)
+  expect found.noise.is_near(variance.sqrt(), 1e-8)
+
+  n = F64(points.size)
+  score = n * (variance / plain.variance(points, [], flats)).ln() + 2.0 * F64(count) * n.ln()
+  expect found.scores[count].is_near(score, 1e-6)
+}
+
+test "the order of the points doesn't matter, and nor do points of weight 0" (seed: u32) {
+  points = samples.ragged(10, seed)
+  others = points.reversed() + [Point { x: 1e6, y: -1e9, weight: 0.0 }]
+  expect fit(others) == fit(points)
+}
+
+test "units and offsets don't move a bend" {
+  points = samples.along(30, 1.0, 3, hockey_stick)
+  (x_offset, x_unit) = each((0.0, 1e-200), (0.0, -1e200), (1.7e9, 1.0))
+  (y_offset, y_unit, weight) = each((1e9, 1.0, 1e300), (0.0, 1e100, 1e-300))
+  moved = fit(points.map(point => Point {
+    x: (point.x + x_offset) * x_unit,
+    y: (point.y + y_offset) * y_unit,
+    weight,
+  }))
+
+  expect moved.bends.size == 1
+  expect (moved.bends[0].x / x_unit - x_offset).is_near(fit(points).bends[0].x, 1e-5)
+}
+
+test "a bad point is refused, by its position" {
+  good = samples.along(9, 1.0, 1, x => x)
+  bad = each(F64.nan(), F64.infinity(), -F64.infinity())
+  expect fit(good + [Point { x: bad, y: 0.0 }]) fails :not_finite(9)
+  expect fit(good + [Point { x: 0.0, y: bad }]) fails :not_finite(9)
+  expect fit(good + [Point { x: 0.0, y: 0.0, weight: bad }]) fails :not_finite(9)
+  expect fit(good + [Point { x: 0.0, y: 0.0, weight: -1.0 }]) fails :negative_weight(9)
+}
+
+test "a bad option is refused" {
+  options = each(
+    Options { min_inputs: 1 },
+    Options { max_bends: -1 },
+    Options { lookahead: 0 },
+    Options { penalty: -1.0 },
+    Options { penalty: F64.nan() },
+  )
+
+  expect fit(samples.along(9, 1.0, 1, x => x), options) fails :bad_option(_)
+}
+
+test "too little data is refused, and repeats of an x don't make up for it" {
+  pair = samples.along(2, 0.0, 1, x => x)
+  expect fit([]) fails :too_few_inputs
+  expect fit(pair + pair + pair) fails :too_few_inputs
+  expect fit(pair, Options { min_inputs: Int.max_value() }) fails :too_few_inputs
+  expect fit(pair, Options { min_inputs: 2 }) fails :too_few_points
+  expect fit(pair, Options { min_inputs: 2, flat_first: true }).predict(0.0) == 0.5
+}
+
+test "a slope that no float can hold is refused" {
+  steep = List.filled_by(9, i => Point { x: F64(i) * 1e-300, y: F64(i) * 1e300 })
+  expect fit(steep) fails :too_extreme
+}

@@ -1,0 +1,55 @@
+// Describes the chosen chain in the caller's types and units.
+
+import ../bends { Bend, Corner, Problem, Segment }
+import ./inputs { Inputs }
+import ./line { Line }
+import ./model { Chain, Model }
+
+// The ends of all the segments: the first input, each knot and the last input.
+pub fn corners(model: Model, chain: Chain) -> List<Corner> {
+  inputs = model.inputs
+  lines = model.lines(chain.knots)
+  var found: List<Corner> = [corner(inputs, lines[0], inputs.xs[0])]
+  for i, knot in chain.knots {
+    // The two lines agree here but for rounding. Going by the flatter one keeps a flat one level.
+    flatter = if lines[i].slope.abs() <= lines[i + 1].slope.abs() { i } else { i + 1 }
+    found.push(corner(inputs, lines[flatter], knot.x))
+  }
+
+  found.push(corner(inputs, lines[chain.knots.size], inputs.xs[inputs.count() - 1]))
+  found
+}
+
+fn corner(inputs: Inputs, line: Line, x: F64) -> Corner {
+  Corner {
+    x: finite(inputs.x_scale.restore(x)),
+    y: finite(inputs.y_scale.restore(line.height_at(x))),
+  }
+}
+
+pub fn segments(model: Model, chain: Chain, ends: [Corner]) -> List<Segment> {
+  var found = List<Segment>()
+  for i, line in model.lines(chain.knots) {
+    found.push(Segment { start: ends[i], end: ends[i + 1], slope: slope(model.inputs, line.slope) })
+  }
+
+  found
+}
+
+fn slope(inputs: Inputs, scaled: F64) -> F64 {
+  finite(inputs.y_scale.restore_slope(scaled, inputs.x_scale))
+}
+
+pub fn bends(chain: Chain, ends: [Corner]) -> List<Bend> {
+  List.filled_by(chain.knots.size, i => Bend { x: ends[i + 1].x, y: ends[i + 1].y })
+}
+
+pub fn noise(model: Model, chain: Chain) -> F64 {
+  variance = chain.error / F64(model.degrees_of_freedom(chain.knots.size))
+  finite(model.inputs.y_scale.restore_distance(model.inputs.weight_scale.restore(variance).sqrt()))
+}
+
+fn finite(number: F64) -> F64 {
+  if not number.is_finite() { fail Problem.too_extreme }
+  number
+}
