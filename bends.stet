@@ -4,6 +4,7 @@ pub module
 
 import ./fitting/inputs { Inputs }
 import ./fitting/model { Model }
+import ./fitting/profile { Profile }
 import ./fitting/report
 import ./fitting/selection
 
@@ -19,6 +20,8 @@ pub data Options {
   // The fewest distinct xs that a segment may cover, from 2 up.
   min_inputs: Int = 3,
   max_bends: Int? = none,
+  // How often a plausible range should hold the true value, between 0 and 1.
+  confidence: F64 = 0.95,
   // Each bend adds this many times ln(the number of points) to the score.
   penalty: F64 = 2.0,
   // How many more bends than the best fit so far are tried, from 1 up. Some shapes only pay off
@@ -31,7 +34,18 @@ pub data Corner { x: F64, y: F64 }
 
 pub data Segment { start: Corner, end: Corner, slope: F64 }
 
-pub data Bend { x: F64, y: F64 }
+// The values that the points can't rule out, at the confidence that was asked for.
+pub data Range { low: F64, high: F64 }
+
+pub fn Range.has(self, value: F64) -> Bool { @low <= value <= @high }
+
+pub data Bend {
+  x: F64,
+  y: F64,
+  x_range: Range,
+  // Whether x_range reaches the smallest or largest x of the data.
+  is_poorly_located: Bool,
+}
 
 pub type Fit {
   // From the smallest x to the largest.
@@ -91,10 +105,11 @@ pub fn fit(points: [Point], options: Options = Options {}) -> Fit fails Problem 
   if not scores.all(score => score.is_finite()) { fail :too_extreme }
 
   chain = chains[selection.winner(scores)]
+  profile = Profile.new(model, chain, options.confidence)
   corners = report.corners(model, chain)
   Fit {
     segments: report.segments(model, chain, corners),
-    bends: report.bends(chain, corners),
+    bends: report.bends(profile, corners),
     scores,
     noise: report.noise(model, chain),
   }
@@ -111,6 +126,7 @@ fn check_options(options: Options) fails Problem {
   if options.min_inputs < 2 { fail :bad_option("min_inputs must be at least 2") }
   if (options.max_bends else 0) < 0 { fail :bad_option("max_bends can't be negative") }
   if options.lookahead < 1 { fail :bad_option("lookahead must be at least 1") }
+  if not (0.0 < options.confidence < 1.0) { fail :bad_option("confidence must be between 0 and 1") }
   if not (options.penalty.is_finite() and options.penalty >= 0.0) {
     fail :bad_option("penalty must be finite, and can't be negative")
   }

@@ -47,6 +47,10 @@ test "every fit keeps the rules" (seed: u32, flats: Flats, min_inputs: MinInputs
     }
   }
 
+  for bend in found.bends {
+    expect xs[0] <= bend.x_range.low <= bend.x <= bend.x_range.high <= xs[xs.size - 1]
+  }
+
   error = points.sum(point => point.weight * (point.y - found.predict(point.x)).powi(2))
   expect error.is_near(expected.error, 1e-8 * error)
   variance = plain.variance(points, found.bends.map(bend => bend.x), flats)
@@ -91,6 +95,9 @@ test "a bad option is refused" {
     Options { min_inputs: 1 },
     Options { max_bends: -1 },
     Options { lookahead: 0 },
+    Options { confidence: 0.0 },
+    Options { confidence: 1.0 },
+    Options { confidence: F64.nan() },
     Options { penalty: -1.0 },
     Options { penalty: F64.nan() },
   )

@@ -27,7 +27,18 @@ pub fn Chain.keep_better(edit self, take other: Chain) {
 
 pub fn Chain.knots_without(self, index: Int) -> List<Knot> { @knots[..index] + @knots[index + 1..] }
 
-pub data Model { inputs: read Inputs, min_inputs: Size, flat_first: Bool, flat_last: Bool }
+// What's kept still while the rest of a chain is refitted, to see whether its value is plausible.
+pub type Hold = nothing | knot(Int)
+
+pub data Model {
+  inputs: read Inputs,
+  min_inputs: Size,
+  flat_first: Bool,
+  flat_last: Bool,
+  hold: Hold = :nothing,
+}
+
+pub fn Model.holds_knot(self, index: Int) -> Bool { @hold == :knot(index) }
 
 // A segment's slope, if it isn't free.
 pub fn Model.fixed_slope(self, segment: Int, knot_count: Int) -> F64? {

@@ -52,14 +52,17 @@ fn shift_together(model: Model, edit chain: Chain) {
 
   var stride = model.inputs.count() / (2 * chain.knots.size)
   while stride > 0 {
-    candidates = chain.knots.map(knot => shifts(model, knot, stride))
+    candidates = List.filled_by(chain.knots.size, i => shifts(model, chain, i, stride))
     for shifted in combine.best_chains(model, candidates) { chain.keep_better(shifted) }
     stride /= 2
   }
 }
 
 // The knot, and the same share of the way across the gaps that are a stride away.
-fn shifts(model: Model, knot: Knot, stride: Int) -> List<Knot> {
+fn shifts(model: Model, chain: Chain, index: Int, stride: Int) -> List<Knot> {
+  knot = chain.knots[index]
+  if model.holds_knot(index) { return [knot] }
+
   xs = model.inputs.xs
   share = (knot.x - xs[knot.split - 1]) / (xs[knot.split] - xs[knot.split - 1])
   var knots: List<Knot> = [knot]
@@ -78,11 +81,14 @@ fn slide_each(model: Model, take knots: List<Knot>) -> Chain {
   right_anchors = model.right_anchors(knots)
   var left_anchor = Line {}
   for i in 0..knots.size {
-    stretch = Stretch.around(model, knots, i, left_anchor, right_anchors[i + 1])
-    first = max(stretch.from + model.min_inputs, knots[i].split - slide_reach)
-    last = min(stretch.to - model.min_inputs, knots[i].split + slide_reach)
-    placements = stretch.placements(model.inputs, first, last)
-    if placements.min_by(placement => placement.error) is some(best) { knots[i] = best.knot }
+    if not model.holds_knot(i) {
+      stretch = Stretch.around(model, knots, i, left_anchor, right_anchors[i + 1])
+      first = max(stretch.from + model.min_inputs, knots[i].split - slide_reach)
+      last = min(stretch.to - model.min_inputs, knots[i].split + slide_reach)
+      placements = stretch.placements(model.inputs, first, last)
+      if placements.min_by(placement => placement.error) is some(best) { knots[i] = best.knot }
+    }
+
     left_anchor = knots[i].anchor(model.line(knots, i, left_anchor))
   }
 
@@ -94,7 +100,10 @@ fn slide_each(model: Model, take knots: List<Knot>) -> Chain {
 // A knot that would leave its gap is pinned at the edge, and the rest are fitted again.
 fn move_to_crossings(model: Model, start: [Knot]) -> Chain {
   xs = model.inputs.xs
-  var knots = start.map(knot => loose_within_gap(xs, knot.split, knot.x))
+  var knots = List.filled_by(start.size, i => {
+    if model.holds_knot(i) { start[i] } else { loose_within_gap(xs, start[i].split, start[i].x) }
+  })
+
   for _ in 0..start.size {
     lines = model.lines(knots)
     loose_count = knots.count(knot => knot.is_loose)

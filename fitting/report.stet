@@ -1,9 +1,10 @@
 // Describes the chosen chain in the caller's types and units.
 
-import ../bends { Bend, Corner, Problem, Segment }
+import ../bends { Bend, Corner, Problem, Range, Segment }
 import ./inputs { Inputs }
 import ./line { Line }
 import ./model { Chain, Model }
+import ./profile { Profile }
 
 // The ends of all the segments: the first input, each knot and the last input.
 pub fn corners(model: Model, chain: Chain) -> List<Corner> {
@@ -40,8 +41,20 @@ fn slope(inputs: Inputs, scaled: F64) -> F64 {
   finite(inputs.y_scale.restore_slope(scaled, inputs.x_scale))
 }
 
-pub fn bends(chain: Chain, ends: [Corner]) -> List<Bend> {
-  List.filled_by(chain.knots.size, i => Bend { x: ends[i + 1].x, y: ends[i + 1].y })
+pub fn bends(profile: Profile, ends: [Corner]) -> List<Bend> {
+  x_scale = profile.model.inputs.x_scale
+  var found = List<Bend>()
+  for i, end in ends[1..ends.size - 1] {
+    x_range = Range {
+      low: x_scale.restore(profile.knot_edge(i, :low)),
+      high: x_scale.restore(profile.knot_edge(i, :high)),
+    }
+
+    is_poorly_located = x_range.low <= ends[0].x or x_range.high >= ends[ends.size - 1].x
+    found.push(Bend { x: end.x, y: end.y, x_range, is_poorly_located })
+  }
+
+  found
 }
 
 pub fn noise(model: Model, chain: Chain) -> F64 {

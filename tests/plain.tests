@@ -42,7 +42,10 @@ pub data Flats { first: Bool = false, last: Bool = false }
 fn columns(x: F64, bends: [F64], flats: Flats) -> List<F64> {
   runs = List.filled_by(bends.size + 1, i => {
     if (flats.first and i == 0) or (flats.last and i == bends.size) { return 0.0 }
-    x.clamp(bends.get(i - 1) else -F64.infinity(), bends.get(i) else F64.infinity())
+
+    // Measuring from a bend keeps a very short segment's column from looking like the height's.
+    origin = bends.get(max(0, i - 1)) else 0.0
+    x.clamp(bends.get(i - 1) else -F64.infinity(), bends.get(i) else F64.infinity()) - origin
   })
 
   runs + [1.0]
