@@ -32,7 +32,7 @@ pub data Options {
 // An end of a segment.
 pub data Corner { x: F64, y: F64 }
 
-pub data Segment { start: Corner, end: Corner, slope: F64 }
+pub data Segment { start: Corner, end: Corner, slope: F64, slope_range: Range }
 
 // The values that the points can't rule out, at the confidence that was asked for.
 pub data Range { low: F64, high: F64 }
@@ -108,7 +108,7 @@ pub fn fit(points: [Point], options: Options = Options {}) -> Fit fails Problem 
   profile = Profile.new(model, chain, options.confidence)
   corners = report.corners(model, chain)
   Fit {
-    segments: report.segments(model, chain, corners),
+    segments: report.segments(profile, corners),
     bends: report.bends(profile, corners),
     scores,
     noise: report.noise(model, chain),

@@ -40,10 +40,12 @@ test "every fit keeps the rules" (seed: u32, flats: Flats, min_inputs: MinInputs
   for i, segment in found.segments {
     expect xs.count(x => segment.start.x <= x <= segment.end.x) >= min_inputs
     expect segment.slope.is_near(expected.coefficients[i], 1e-6)
+    expect segment.slope_range.has(segment.slope)
     rise = segment.end.y - segment.start.y
     expect rise.is_near(segment.slope * (segment.end.x - segment.start.x), 1e-9)
     if (flats.first and i == 0) or (flats.last and i == count) {
       expect segment.slope == 0.0 and rise == 0.0
+      expect segment.slope_range == Range { low: 0.0, high: 0.0 }
     }
   }
 

@@ -28,7 +28,7 @@ pub fn Chain.keep_better(edit self, take other: Chain) {
 pub fn Chain.knots_without(self, index: Int) -> List<Knot> { @knots[..index] + @knots[index + 1..] }
 
 // What's kept still while the rest of a chain is refitted, to see whether its value is plausible.
-pub type Hold = nothing | knot(Int)
+pub type Hold = nothing | knot(Int) | slope(Int, F64)
 
 pub data Model {
   inputs: read Inputs,
@@ -42,8 +42,14 @@ pub fn Model.holds_knot(self, index: Int) -> Bool { @hold == :knot(index) }
 
 // A segment's slope, if it isn't free.
 pub fn Model.fixed_slope(self, segment: Int, knot_count: Int) -> F64? {
+  if @hold is :slope(held, slope) and held == segment { return slope }
   is_flat = (@flat_first and segment == 0) or (@flat_last and segment == knot_count)
   if is_flat { 0.0 } else { none }
+}
+
+// Whether a knot at this split leaves the minimum of inputs on each side.
+pub fn Model.is_clear_of_ends(self, split: Int) -> Bool {
+  @min_inputs <= split <= @inputs.count() - @min_inputs
 }
 
 // The inputs that belong to a segment, as from..to.

@@ -15,6 +15,10 @@ pub table Side | sign: Int {
   high         | 1
 }
 
+fn Side.is_beyond(self, value: F64, other: F64) -> Bool {
+  if self is :low { value < other } else { value > other }
+}
+
 pub type Profile { pub readonly model: Model, pub readonly best: Chain, error_limit: F64 }
 
 pub fn Profile.new(model: Model, take best: Chain, confidence: F64) -> Profile {
@@ -43,6 +47,30 @@ pub fn Profile.knot_edge(self, index: Int, side: Side) -> F64 {
   @bisect(@best.knots[index].x, inside, near.x, far.x, (chain, x) => {
     split = first + xs[first..last].partition_point(input => input < x)
     @with_knot_held(chain, index, Knot { split, x })
+  })
+}
+
+// The lowest or highest plausible slope for a segment.
+pub fn Profile.slope_edge(self, segment: Int, side: Side) -> F64 {
+  estimate = @model.lines(@best.knots)[segment].slope
+  if @model.fixed_slope(segment, @best.knots.size) is not none { return estimate }
+
+  var chain = @most_tilted(segment, side)
+  line = @model.lines(chain.knots)[segment]
+
+  // One step would just reach the edge, if the knots were known exactly.
+  var inside = line.slope
+  var step = F64(side.sign) * (@error_limit - @best.error).sqrt() / line.spread.sqrt()
+  while step != 0.0 {
+    refitted = @with_slope_held(chain, segment, inside + step)
+    if not (refitted.error <= @error_limit) { break }
+    chain = refitted
+    inside += step
+    step *= 2.0
+  }
+
+  @bisect(estimate, chain, inside, inside + step, (start, slope) => {
+    @with_slope_held(start, segment, slope)
   })
 }
 
@@ -120,7 +148,7 @@ fn Profile.places_alone(self, index: Int) -> List<Knot> {
 fn Profile.farthest_alone(self, index: Int, side: Side) -> Chain {
   var knots = @best.knots
   for place in @places_alone(index) {
-    if F64(side.sign) * (place.x - knots[index].x) > 0.0 { knots[index] = place }
+    if side.is_beyond(place.x, knots[index].x) { knots[index] = place }
   }
 
   @model.chain(knots)
@@ -159,4 +187,30 @@ fn Profile.with_knot_held(self, chain: Chain, index: Int, place: Knot) -> Chain 
 
   held = Model { ..@model, hold: :knot(index) }
   polish(held, held.chain(knots))
+}
+
+// The best chain, with one end of a segment moved to the plausible gap that tilts it most. A
+// distant gap can give quite another slope, which small steps from the best chain would never come
+// to.
+fn Profile.most_tilted(self, segment: Int, side: Side) -> Chain {
+  var found = @best.knots, slope = @model.lines(@best.knots)[segment].slope
+  for index in max(0, segment - 1)..min(segment + 1, @best.knots.size) {
+    var knots = @best.knots
+    for place in @places_alone(index) {
+      if not @model.is_clear_of_ends(place.split) { continue }
+      knots[index] = place
+      tilted = @model.lines(knots)[segment].slope
+      if side.is_beyond(tilted, slope) {
+        found = knots
+        slope = tilted
+      }
+    }
+  }
+
+  @model.chain(found)
+}
+
+fn Profile.with_slope_held(self, chain: Chain, segment: Int, slope: F64) -> Chain {
+  held = Model { ..@model, hold: :slope(segment, slope) }
+  polish(held, held.chain(chain.knots))
 }

@@ -67,7 +67,7 @@ fn shifts(model: Model, chain: Chain, index: Int, stride: Int) -> List<Knot> {
   share = (knot.x - xs[knot.split - 1]) / (xs[knot.split] - xs[knot.split - 1])
   var knots: List<Knot> = [knot]
   for split in [knot.split - stride, knot.split + stride] {
-    if model.min_inputs <= split <= xs.size - model.min_inputs {
+    if model.is_clear_of_ends(split) {
       x = xs[split - 1] + share * (xs[split] - xs[split - 1])
       knots.push(Knot { split, x: min(x, xs[split]) })  // Rounding could carry x past the gap.
     }

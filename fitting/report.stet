@@ -28,10 +28,21 @@ fn corner(inputs: Inputs, line: Line, x: F64) -> Corner {
   }
 }
 
-pub fn segments(model: Model, chain: Chain, ends: [Corner]) -> List<Segment> {
+pub fn segments(profile: Profile, ends: [Corner]) -> List<Segment> {
+  inputs = profile.model.inputs
   var found = List<Segment>()
-  for i, line in model.lines(chain.knots) {
-    found.push(Segment { start: ends[i], end: ends[i + 1], slope: slope(model.inputs, line.slope) })
+  for i, line in profile.model.lines(profile.best.knots) {
+    slope_range = Range {
+      low: slope(inputs, profile.slope_edge(i, :low)),
+      high: slope(inputs, profile.slope_edge(i, :high)),
+    }
+
+    found.push(Segment {
+      start: ends[i],
+      end: ends[i + 1],
+      slope: slope(inputs, line.slope),
+      slope_range,
+    })
   }
 
   found

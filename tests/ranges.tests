@@ -71,3 +71,24 @@ test "a bend that rests on one stray point at the end is poorly located" {
   points = samples.along(30, 1.0, 1, x => if x == 29.0 { 8.0 } else { 0.0 })
   expect fit(points).bends.map(bend => bend.is_poorly_located) == [true]
 }
+
+test "a straight line's slope has the textbook interval" {
+  points = List.filled_by(5, i => Point { x: F64(i), y: [2.0, 4.0, 5.0, 4.0, 5.0][i] })
+  range = fit(points).segments[0].slope_range
+  margin = 3.182446 * (2.4 / 3.0 / 10.0).sqrt()
+  expect range.low.is_near(0.6 - margin, 1e-4) and range.high.is_near(0.6 + margin, 1e-4)
+}
+
+test "a slope's range allows for the bend moving too" {
+  points = samples.along(24, 1.5, each(1..9), x => max(x, 11.5))
+  found = fit(points, Options { max_bends: 1 })
+  limit = error_limit(points, found, Flats {})
+  segment = each(0, 1)
+  range = found.segments[segment].slope_range
+  for edge in [range.low, range.high] {
+    // Once that slope is taken out of the points, a segment that has it is flat.
+    sheared = points.map(point => Point { ..point, y: point.y - edge * point.x })
+    least = plain.least_error(sheared, 1, 3, Flats { first: segment == 0, last: segment == 1 })
+    expect least.is_near(limit, 1e-4 * limit)
+  }
+}
