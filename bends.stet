@@ -75,7 +75,7 @@ Problem is Shown {
       :bad_option(rule) => rule
       :too_few_inputs => "fewer than min_inputs distinct xs have a positive weight"
       :too_few_points => "a sloped line needs a third point to measure the noise by"
-      :too_extreme => "the points differ so much in size that the fit overflows a 64-bit float"
+      :too_extreme => "the fit needs numbers that are too large or too small for a 64-bit float"
     }
   }
 }

@@ -1,3 +1,4 @@
+import random
 import ./tests/plain { Flats }
 import ./tests/samples
 
@@ -119,4 +120,60 @@ test "too little data is refused, and repeats of an x don't make up for it" {
 test "a slope that no float can hold is refused" {
   steep = List.filled_by(9, i => Point { x: F64(i) * 1e-300, y: F64(i) * 1e300 })
   expect fit(steep) fails :too_extreme
+  expect fit(steep.map(point => Point { x: point.y, y: point.x })) fails :too_extreme
+}
+
+test "xs that can't be told apart beside the largest are refused" {
+  expect fit([-1e-300, 0.0, 1.0, 1e300].map(x => Point { x, y: x })) fails :too_extreme
+}
+
+test "weights that underflow don't disturb the fit" {
+  points = samples.along(30, 1.0, 3, hockey_stick)
+  found = fit(points + List.filled_by(5, i => Point { x: F64(40 + i), y: 0.0, weight: 5e-324 }))
+  expect found.bends[0].x.is_near(fit(points).bends[0].x, 1e-9)
+  expect found.segments[1].end.x == 44.0 and not found.bends[0].is_poorly_located
+}
+
+test "a distant or very heavy point doesn't hide a bend" {
+  extra = each(Point { x: -1e14, y: 5.0 }, Point { x: 0.0, y: 5.0, weight: 1e20 })
+  found = fit(samples.along(30, 1.0, 3, hockey_stick) + [extra])
+  expect found.bends.map(bend => bend.x_range.has(12.4)) == [true]
+}
+
+const awkward = [0.0, -0.0, 1.0, 1.0000000000000002, 2.0, -3.0, 0.1, 0.3, 7.0, 1e9, -1e-17, 1e17]
+const wild = [1e-160, 1e160, 5e-324, F64.max_value(), -F64.max_value()]
+
+fn awkward_number(edit rng: random.Rng, wild_share: F64) -> F64 {
+  if rng.chance(wild_share) { wild[rng.below(wild.size)] } else { awkward[rng.below(awkward.size)] }
+}
+
+test "awkward numbers give a sound fit, and only wild ones are refused" (seed: u32, flats: Flats) {
+  var rng = random.new(seed), points = samples.along(3, 1.0, seed, x => x)
+  wild_share = each(0.0, 0.05)
+  for _ in 0..12 {
+    x = awkward_number(edit rng, wild_share)
+    y = awkward_number(edit rng, wild_share)
+    points.push(Point { x, y, weight: awkward_number(edit rng, wild_share).abs() })
+  }
+
+  options = Options { flat_first: flats.first, flat_last: flats.last, min_inputs: 2 }
+  found = fit(points, options) catch problem {
+    expect problem is :too_extreme and wild_share > 0.0
+    return
+  }
+
+  expect found.noise.is_finite()
+  for bend in found.bends { expect bend.x_range.has(bend.x) }
+  for segment in found.segments {
+    expect segment.start.x < segment.end.x and segment.slope_range.has(segment.slope)
+  }
+}
+
+test "exact points give back all their bends, and no others" (seed: u32) {
+  var rng = random.new(seed)
+  places = List.filled_by(1 + seed % 4, i => 2.5 + 6.0 * F64(i) + 3.0 * rng.float())
+  found =
+    fit(samples.along(28, 0.0, 1, x => places.sum(place => place.sin().sign() * max(x, place))))
+  expect found.bends.size == places.size
+  for i, bend in found.bends { expect bend.x.is_near(places[i], 1e-9) }
 }

@@ -1,6 +1,6 @@
 // The caller's points, scaled and gathered by distinct x. Each distinct x is called an input.
 
-import ../bends { Point }
+import ../bends { Point, Problem }
 import ./line { Line }
 import ./scale { Scale }
 
@@ -27,25 +27,29 @@ pub fn Inputs.new(take points: List<Point>) -> Inputs {
   points.sort_by(point => (point.x, point.y, point.weight))
   x_scale = Scale.covering(points.map(point => point.x))
   y_scale = Scale.covering(points.map(point => point.y))
+  if y_scale.restore_slope(1.0, x_scale) < F64.smallest_normal() { fail Problem.too_extreme }
   weight_scale = Scale.around(0.0, points.map(point => point.weight))
 
-  var leaves = List<Line>(), rounding_error = 0.0
-  for repeats in points.chunks_by(point => x_scale.apply(point.x)) {
+  var xs = List<F64>(), leaves = List<Line>(), rounding_error = 0.0
+  for repeats in points.chunks_by(point => point.x) {
+    x = x_scale.apply(repeats[0].x)
+    if x_scale.restore(x) != repeats[0].x { fail Problem.too_extreme }  // It underflowed.
     var leaf = Line {}
     for point in repeats {
       weight = weight_scale.apply(point.weight)
-      leaf = leaf.merged(Line.of_point(x_scale.apply(point.x), y_scale.apply(point.y), weight))
+      leaf = leaf.merged(Line.of_point(x, y_scale.apply(point.y), weight))
       last_digit = y_scale.apply_distance(point.y * F64.epsilon())
       rounding_error += weight * last_digit * last_digit
     }
 
+    xs.push(x)
     leaves.push(leaf)
   }
 
   tree = merge_upward(leaves)
   total_error = tree[1].with_slope(0.0).error
   Inputs {
-    xs: leaves.map(leaf => leaf.mean_x),
+    xs,
     point_count: points.size,
     error_floor: if total_error == 0.0 {
       F64.smallest_normal()
