@@ -8,7 +8,7 @@ import ./scan { Stretch }
 import ./student
 
 // An edge is found to within this share of its distance from the estimate.
-const edge_tolerance = 1e-5
+const edge_tolerance = 1e-7
 
 pub table Side | sign: Int {
   low          | -1

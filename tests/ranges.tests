@@ -14,6 +14,14 @@ test "a lone bend's range ends where a plain regression becomes implausible" (
   seed: u32,
   flats: Flats,
 ) {
+  check_lone_range(seed, flats)
+}
+
+test "an edge is found closely where the error rises steeply" {
+  check_lone_range(3255391366, Flats { first: true })
+}
+
+fn check_lone_range(seed: Int, flats: Flats) {
   points = samples.ragged(16, seed)
   found = fit(points, Options { flat_first: flats.first, flat_last: flats.last, max_bends: 1 })
   [bend] = found.bends else return
