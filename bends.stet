@@ -58,6 +58,22 @@ pub type Fit {
   // The estimated standard deviation of y at a point of weight 1.
   pub readonly noise: F64,
 }
+  claim @segments.size == @bends.size + 1 and @bends.size < @scores.size
+  // Neighboring segments meet, at their bend.
+  claim every i, bend in @bends {
+    @segments[i].end == @segments[i + 1].start
+      and @segments[i].end == Corner { x: bend.x, y: bend.y }
+  }
+  // The fit scores better than each with fewer bends, and no worse than any with more.
+  claim every count, score in @scores {
+    if count < @bends.size { @scores[@bends.size] < score } else { @scores[@bends.size] <= score }
+  }
+  // A bend is marked exactly when its range reaches an end.
+  claim every bend in @bends {
+    bend.is_poorly_located
+      == (bend.x_range.low <= @segments[0].start.x
+        or bend.x_range.high >= @segments[@bends.size].end.x)
+  }
 
 pub type Problem =
   | not_finite(Int)       // The position of a point that has a NaN or an infinity.
@@ -83,6 +99,10 @@ Problem is Shown {
 // Fits connected segments by weighted least squares, with as many bends as the points support. The
 // points may be in any order, and may share an x.
 pub fn fit(points: [Point], options: Options = Options {}) -> Fit fails Problem {
+  claim if points.any(point => is_bad(point)) { fails }
+  claim if succeeds and options.max_bends is some(most) { result.bends.size <= most }
+  claim if succeeds { covers_enough(result.segments, points, options.min_inputs) }
+
   check_options(options)
   check_points(points)
 
@@ -104,15 +124,15 @@ pub fn fit(points: [Point], options: Options = Options {}) -> Fit fails Problem 
   scores = selection.scores(model, chains, options.penalty)
   if not scores.all(score => score.is_finite()) { fail :too_extreme }
 
-  chain = chains[selection.winner(scores)]
+  chain = selection.best(chains, scores)
   profile = Profile.new(model, chain, options.confidence)
   corners = report.corners(model, chain)
-  Fit {
-    segments: report.segments(profile, corners),
-    bends: report.bends(profile, corners),
-    scores,
-    noise: report.noise(model, chain),
+  segments = report.segments(profile, corners)
+  if not covers_enough(segments, points, options.min_inputs) {
+    panic("the search left a segment short of inputs")
   }
+
+  Fit { segments, bends: report.bends(profile, corners), scores, noise: report.noise(model, chain) }
 }
 
 // The fitted y at x. Beyond the data, the nearest segment carries on.
@@ -132,7 +152,13 @@ fn check_options(options: Options) fails Problem {
   }
 }
 
+spec fn is_bad(point: Point) -> Bool {
+  point.weight < 0.0 or [point.x, point.y, point.weight].any(number => not number.is_finite())
+}
+
 fn check_points(points: [Point]) fails Problem {
+  claim fails == points.any(point => is_bad(point))
+
   for i, point in points {
     if not (point.x.is_finite() and point.y.is_finite() and point.weight.is_finite()) {
       fail :not_finite(i)
@@ -140,4 +166,11 @@ fn check_points(points: [Point]) fails Problem {
 
     if point.weight < 0.0 { fail :negative_weight(i) }
   }
+}
+
+// Checks the finished segments against the caller's own points, with no help from the search.
+fn covers_enough(segments: [Segment], points: [Point], min_inputs: Int) -> Bool {
+  var xs = points.filter(point => point.weight > 0.0).map(point => point.x).sorted()
+  xs.dedup()
+  segments.all(segment => xs.count(x => segment.start.x <= x <= segment.end.x) >= min_inputs)
 }

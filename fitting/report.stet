@@ -8,6 +8,11 @@ import ./profile { Profile }
 
 // The ends of all the segments: the first input, each knot and the last input.
 pub fn corners(model: Model, chain: Chain) -> List<Corner> {
+  claim if succeeds { result.size == chain.knots.size + 2 }
+  claim if succeeds {
+    every end in result { end.x.is_finite() and end.y.is_finite() }
+  }
+
   inputs = model.inputs
   lines = model.lines(chain.knots)
   var found: List<Corner> = [corner(inputs, lines[0], inputs.xs[0])]
@@ -29,6 +34,13 @@ fn corner(inputs: Inputs, line: Line, x: F64) -> Corner {
 }
 
 pub fn segments(profile: Profile, ends: [Corner]) -> List<Segment> {
+  claim if succeeds { result.size == profile.best.knots.size + 1 }
+  claim if succeeds {
+    every i, segment in result {
+      identical(segment.start, ends[i]) and identical(segment.end, ends[i + 1])
+    }
+  }
+
   inputs = profile.model.inputs
   var found = List<Segment>()
   for i, line in profile.model.lines(profile.best.knots) {
@@ -53,6 +65,16 @@ fn slope(inputs: Inputs, scaled: F64) -> F64 {
 }
 
 pub fn bends(profile: Profile, ends: [Corner]) -> List<Bend> {
+  claim result.size == ends.size - 2
+  claim every i, bend in result {
+    identical(bend.x, ends[i + 1].x) and identical(bend.y, ends[i + 1].y)
+  }
+
+  claim every bend in result {
+    bend.is_poorly_located
+      == (bend.x_range.low <= ends[0].x or bend.x_range.high >= ends[ends.size - 1].x)
+  }
+
   x_scale = profile.model.inputs.x_scale
   var found = List<Bend>()
   for i, end in ends[1..ends.size - 1] {

@@ -7,6 +7,8 @@ import ./search
 // The best chain found for each number of knots from 0 up. It stops when there's no room for more,
 // or `lookahead` counts in a row have failed to beat the best score.
 pub fn contenders(model: Model, penalty: F64, max_knots: Int?, lookahead: Int) -> List<Chain> {
+  claim if max_knots is some(most) and most >= 0 { result.size <= most + 1 }
+
   var chains: List<Chain> = [model.chain([])]
   for count in 1..model.inputs.count() {
     fewer = chains[count - 1]
@@ -45,9 +47,20 @@ pub fn scores(model: Model, chains: [Chain], penalty: F64) -> List<F64> {
   })
 }
 
+// The contender with the winning score.
+pub fn best(chains: [Chain], their_scores: [F64]) -> Chain {
+  require every count, chain in chains { chain.knots.size == count }
+
+  chains[winner(their_scores)]
+}
+
 // The position of the lowest score. A tie goes to the earlier one, which has fewer knots.
-pub fn winner(scores: [F64]) -> Int {
+fn winner(scores: [F64]) -> Int {
   require not scores.is_empty()
+
+  claim 0 <= result < scores.size
+  claim every score in scores { not (score < scores[result]) }
+  claim every i in 0..result { not (scores[i] <= scores[result]) }
 
   var best = 0
   for i, score in scores {
