@@ -1,0 +1,16 @@
+// Fits 200,000 points, which would take hours if any step were quadratic in them.
+
+import bends { Point }
+import random
+
+fn main() {
+  var rng = random.new(1)
+  points = List.filled_by(200_000, _ => {
+    x = rng.float()
+    Point { x, y: x.clamp(0.41, 0.73) + 0.05 * rng.normal() }
+  })
+
+  if bends.fit(points).bends.map(bend => bend.x.round_to(2)) != [0.41, 0.73] {
+    panic("the two bends weren't found")
+  }
+}
