@@ -40,6 +40,30 @@ fn check_ranges(point_count: Size, bend_count: Int, flat_first: Bool) {
   )
 }
 
+const degrees = [0.0, 2.0, 4.0, 7.0, 10.0, 12.0, 15.0, 18.0, 21.0, 23.0, 25.0, 27.0]
+
+// Twelve bills of a building that's flat for 3 to 8 degrees, between heating and cooling.
+fn check_close_bends(noise: F64) {
+  var bend_hits = List<Bool>(), slope_hits = List<Bool>()
+  for seed in 0..2000 {
+    var rng = random.new(seed)
+    heats_below = 10.0 + 5.0 * rng.float()
+    cools_above = heats_below + 3.0 + 5.0 * rng.float()
+    fit = bends.fit(degrees.map(x => {
+      y = 100.0 + 6.0 * max(0.0, heats_below - x) + 8.0 * max(0.0, x - cools_above)
+      Point { x, y: y + noise * rng.normal() }
+    }))
+
+    [first, second] = fit.bends else continue
+    bend_hits.extend([first.x_range.has(heats_below), second.x_range.has(cools_above)])
+    slope_hits.push(fit.segments[1].slope_range.has(0.0))
+  }
+
+  Console.print("12 bills with noise of {noise}, in the {slope_hits.size} years that got two bends")
+  check_share("  bend in range", bend_hits, 0.9, 0.99)
+  check_share("  middle slope in range", slope_hits, 0.9, 0.99)
+}
+
 fn check_false_bends(point_count: Size, most: F64) {
   fits = List.filled_by(sample_count, seed => bends.fit(sample(point_count, 0.1, seed, x => x)))
   check_share("false bends in {point_count} points", fits.map(fit => fit.bends.size > 0), 0.0, most)
@@ -49,6 +73,8 @@ fn main() {
   check_ranges(12, 1, true)
   check_ranges(40, 1, false)
   check_ranges(40, 2, false)
+  check_close_bends(1.0)
+  check_close_bends(3.0)
   check_false_bends(12, 0.13)
   check_false_bends(30, 0.06)
 }

@@ -1,8 +1,7 @@
 // Fits whose numbers the owner supplied, to within 0.01.
 
 import ../bends { Fit, Options, Point, Range, fit }
-
-const degrees = [0.0, 2.0, 4.0, 7.0, 10.0, 12.0, 15.0, 18.0, 21.0, 23.0, 25.0, 27.0]
+import ./samples { degrees }
 
 // Within 1 of a building that heats below 14 degrees, and cools above 19.
 const bills = [185, 171, 160, 143, 123, 112, 101, 99, 116, 133, 147, 164]

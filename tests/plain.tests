@@ -5,8 +5,11 @@ import ../bends { Point }
 // A fit's weighted sum of squared residuals, and its coefficient for each column.
 pub data Solution { error: F64, coefficients: List<F64> }
 
+// A slope that one segment is made to have.
+pub data HeldSlope { segment: Int, slope: F64 }
+
 // Solves the normal equations, by Gauss-Jordan elimination. A column of zeros gets a 0.
-fn regress(points: [Point], columns_at: fn(F64) -> List<F64>) -> Solution {
+fn regress(points: [Point], held: HeldSlope?, columns_at: fn(F64) -> List<F64>) -> Solution {
   size = columns_at(points[0].x).size
   var matrix = List.filled(size, List.filled(size + 1, 0.0))
   for point in points {
@@ -14,6 +17,11 @@ fn regress(points: [Point], columns_at: fn(F64) -> List<F64>) -> Solution {
     for i in 0..size {
       for j in 0..=size { matrix[i][j] += point.weight * row[i] * row[j] }
     }
+  }
+
+  if held is some(given) {
+    matrix[given.segment] = List.filled(size, 0.0) + [given.slope]
+    matrix[given.segment][given.segment] = 1.0
   }
 
   for pivot in 0..size {
@@ -52,8 +60,8 @@ fn columns(x: F64, bends: [F64], flats: Flats) -> List<F64> {
 }
 
 // The best fit with the given bends. Coefficient i is the slope of segment i.
-pub fn fit_at(points: [Point], bends: [F64], flats: Flats) -> Solution {
-  regress(points, x => columns(x, bends, flats))
+pub fn fit_at(points: [Point], bends: [F64], flats: Flats, held: HeldSlope? = none) -> Solution {
+  regress(points, held, x => columns(x, bends, flats))
 }
 
 // The points that are left over once the bends, the height and the free slopes are fitted.
@@ -80,8 +88,14 @@ pub fn distinct_xs(points: [Point]) -> List<F64> {
 data Spot { low: F64, high: F64 }
 
 // The least error of any fit with this many bends, by trying every spot for every bend.
-pub fn least_error(points: [Point], bend_count: Int, min_inputs: Int, flats: Flats) -> F64 {
-  least_error_after([], distinct_xs(points), points, bend_count, min_inputs, flats)
+pub fn least_error(
+  points: [Point],
+  bend_count: Int,
+  min_inputs: Int,
+  flats: Flats,
+  held: HeldSlope? = none,
+) -> F64 {
+  least_error_after([], distinct_xs(points), points, bend_count, min_inputs, flats, held)
 }
 
 fn least_error_after(
@@ -91,15 +105,23 @@ fn least_error_after(
   bend_count: Int,
   min_inputs: Int,
   flats: Flats,
+  held: HeldSlope?,
 ) -> F64 {
-  if spots.size == bend_count { return error_in(spots, points, flats) }
+  if spots.size == bend_count { return error_in(spots, points, flats, held) }
 
   var least = F64.infinity()
   for used in min_inputs..=unused.size - min_inputs {
     (low, high) = (unused[used - 1], unused[used])
     for spot in [Spot { low, high: low }, Spot { low, high }, Spot { low: high, high }] {
-      error =
-        least_error_after(spots + [spot], unused[used..], points, bend_count, min_inputs, flats)
+      error = least_error_after(
+        spots + [spot],
+        unused[used..],
+        points,
+        bend_count,
+        min_inputs,
+        flats,
+        held,
+      )
       least = min(least, error)
     }
   }
@@ -107,11 +129,49 @@ fn least_error_after(
   least
 }
 
+// The least error of any fit that has one of its bends at x. The others need only be in order and
+// within the data, so a segment may cover no inputs at all.
+pub fn least_error_with_bend(
+  points: [Point],
+  bend_count: Int,
+  index: Int,
+  x: F64,
+  flats: Flats,
+) -> F64 {
+  xs = distinct_xs(points)
+  lefts = choices(xs.filter(input => input < x) + [x], index)
+  rights = choices([x] + xs.filter(input => input > x), bend_count - index - 1)
+  var least = F64.infinity()
+  for left in lefts {
+    for right in rights {
+      least = min(least, error_in(left + [Spot { low: x, high: x }] + right, points, flats, none))
+    }
+  }
+
+  least
+}
+
+// Every way to put some bends in order, on or between the given places.
+fn choices(places: [F64], bend_count: Int) -> List<List<Spot>> {
+  if bend_count == 0 { return [[]] }
+
+  var found = List<List<Spot>>()
+  for i, low in places {
+    for j in i..min(i + 2, places.size) {
+      for rest in choices(places[j..], bend_count - 1) {
+        found.push([Spot { low, high: places[j] }] + rest)
+      }
+    }
+  }
+
+  found
+}
+
 // Lets the fit jump at each bend that's between inputs, and then moves the bend to where the two
 // lines cross. The error is infinite if that's outside its spot.
-fn error_in(spots: [Spot], points: [Point], flats: Flats) -> F64 {
+fn error_in(spots: [Spot], points: [Point], flats: Flats, held: HeldSlope?) -> F64 {
   var bends = spots.map(spot => spot.low)
-  broken = regress(points, x => {
+  broken = regress(points, held, x => {
     jumps = spots.map(spot => if spot.low < spot.high <= x { 1.0 } else { 0.0 })
     columns(x, bends, flats) + jumps
   })
@@ -123,5 +183,5 @@ fn error_in(spots: [Spot], points: [Point], flats: Flats) -> F64 {
     if not (spot.low <= bends[i] <= spot.high) { return F64.infinity() }
   }
 
-  fit_at(points, bends, flats).error
+  fit_at(points, bends, flats, held).error
 }

@@ -1,6 +1,6 @@
 import ../bends { Fit, Options, Point, Range, fit }
 import ../fitting/student
-import ./plain { Flats }
+import ./plain { Flats, HeldSlope }
 import ./samples
 
 // The most error that a plausible fit may have, at 95% confidence.
@@ -96,7 +96,127 @@ test "a slope's range allows for the bend moving too" {
   for edge in [range.low, range.high] {
     // Once that slope is taken out of the points, a segment that has it is flat.
     sheared = points.map(point => Point { ..point, y: point.y - edge * point.x })
-    least = plain.least_error(sheared, 1, 3, Flats { first: segment == 0, last: segment == 1 })
+    least = plain.least_error(sheared, 1, 2, Flats { first: segment == 0, last: segment == 1 })
     expect least.is_near(limit, 1e-4 * limit)
   }
+}
+
+// Few points, so that the minimum of inputs is often in the way.
+type Shape = year | ragged | abrupt
+
+fn Shape.sample(self, seed: Int) -> List<Point> {
+  match self {
+    :year => samples.year(seed)
+    :ragged => samples.ragged(12, seed)
+    :abrupt => samples.abrupt(12, seed)
+  }
+}
+
+type MinInputs = Int where 2 <= it <= 4
+
+// A fit, with what it takes to check its ranges by a full search.
+data Trial { points: List<Point>, flats: Flats, found: Fit, limit: F64 }
+
+fn Trial.new(points: [Point], flats: Flats, min_inputs: Int, max_bends: Int) -> Trial {
+  found =
+    fit(points, Options { flat_first: flats.first, flat_last: flats.last, min_inputs, max_bends })
+  Trial { points, flats, found, limit: error_limit(points, found, flats) }
+}
+
+// The least error with a bend at x, as a share of the most that's plausible.
+fn Trial.bend_misfit(self, index: Int, x: F64) -> F64 {
+  plain.least_error_with_bend(@points, @found.bends.size, index, x, @flats) / @limit
+}
+
+// The same for a slope, among the fits whose segments each cover two inputs.
+fn Trial.slope_misfit(self, segment: Int, slope: F64) -> F64 {
+  plain.least_error(@points, @found.bends.size, 2, @flats, HeldSlope { segment, slope }) / @limit
+}
+
+// Whether a bend is plausible in some gap, outside its range.
+fn Trial.leaves_out_a_bend(self) -> Bool {
+  xs = plain.distinct_xs(@points)
+  for index, bend in @found.bends {
+    for gap in 1..xs.size {
+      for share in [0.01, 0.5, 0.99] {
+        x = xs[gap - 1] + share * (xs[gap] - xs[gap - 1])
+        if not bend.x_range.has(x) and @bend_misfit(index, x) < 0.9999 { return true }
+      }
+    }
+  }
+
+  false
+}
+
+// Whether a slope is plausible outside its range, close by or far off.
+fn Trial.leaves_out_a_slope(self) -> Bool {
+  for index, segment in @found.segments {
+    Range { low, high } = segment.slope_range
+    if low == high { continue }
+    for distance in [0.001, 0.2, 1.0].map(share => share * (high - low)) {
+      least = min(@slope_misfit(index, low - distance), @slope_misfit(index, high + distance))
+      if least < 0.9999 { return true }
+    }
+  }
+
+  false
+}
+
+test "a bend's range stops only where no fit at all is plausible, or the data ends" (
+  seed: u32,
+  shape: Shape,
+  flats: Flats,
+  min_inputs: MinInputs,
+) {
+  trial = Trial(shape.sample(seed), flats, min_inputs, 2)
+  xs = plain.distinct_xs(trial.points)
+  for index, bend in trial.found.bends {
+    Range { low, high } = bend.x_range
+    margin = 1e-4 * (high - low)
+    for (edge, outward) in [(low, -margin), (high, margin)] {
+      expect trial.bend_misfit(index, edge - outward) < 1.0001
+      if edge == xs[0] or edge == xs[11] {
+        expect bend.is_poorly_located
+      } else {
+        expect trial.bend_misfit(index, (edge + outward).clamp(xs[0], xs[11])) > 0.9999
+      }
+    }
+  }
+}
+
+test "a slope's range has plausible edges, and with a lone bend leaves nothing out" (
+  seed: u32,
+  shape: Shape,
+  flats: Flats,
+  min_inputs: MinInputs,
+) {
+  trial = Trial(shape.sample(seed), flats, min_inputs, each(1, 2))
+  for index, segment in trial.found.segments {
+    expect trial.slope_misfit(index, segment.slope_range.low) < 1.0001
+    expect trial.slope_misfit(index, segment.slope_range.high) < 1.0001
+  }
+
+  if trial.found.bends.size <= 1 { expect not trial.leaves_out_a_slope() }
+}
+
+// With several bends the search is local, so it may miss a distant fit.
+test "with two bends, ranges seldom leave out anything that a full search finds plausible" {
+  set_time_limit(120s)
+  shape = each(Shape.all)
+  var tried = 0, misses = 0
+  for seed in 0..120 {
+    trial = Trial(shape.sample(seed), Flats { first: seed % 5 == 0, last: seed % 7 == 0 }, 3, 2)
+    if trial.found.bends.size < 2 { continue }
+    tried += 1
+    if trial.leaves_out_a_bend() or trial.leaves_out_a_slope() { misses += 1 }
+  }
+
+  expect tried >= 30 and misses <= 1
+}
+
+test "three bends that only just have room leave nothing plausible out of their ranges" {
+  points = samples.along(12, 0.3, each(1..4), x => 5.0 * ((x - 5.5).abs() - 2.3).abs())
+  trial = Trial(points, Flats {}, 3, 3)
+  expect trial.found.bends.size == 3
+  expect not trial.leaves_out_a_bend() and not trial.leaves_out_a_slope()
 }

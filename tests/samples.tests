@@ -27,3 +27,26 @@ pub fn ragged(input_count: Size, seed: Int) -> List<Point> {
   rng.shuffle(edit points)
   points
 }
+
+// The mean temperatures of twelve months.
+pub const degrees = [0.0, 2.0, 4.0, 7.0, 10.0, 12.0, 15.0, 18.0, 21.0, 23.0, 25.0, 27.0]
+
+// A year's bills for a building that starts to cool 3 to 8 degrees above where it stops heating.
+pub fn year(seed: Int) -> List<Point> {
+  var rng = random.new(seed)
+  heats_below = 10.0 + 5.0 * rng.float()
+  cools_above = heats_below + 3.0 + 5.0 * rng.float()
+  degrees.map(x => {
+    y = 100.0 + 6.0 * max(0.0, heats_below - x) + 8.0 * max(0.0, x - cools_above)
+    Point { x, y: y + rng.normal() }
+  })
+}
+
+// Points on a line but for a step or one stray point, which segments with few inputs fit best.
+pub fn abrupt(count: Size, seed: Int) -> List<Point> {
+  var rng = random.new(seed)
+  start = F64(rng.below(count))
+  end = if rng.chance(0.5) { start } else { F64(count) }
+  slope = if rng.chance(0.5) { 0.0 } else { rng.normal() }
+  along(count, 1.0, seed, x => slope * x + if start <= x <= end { 20.0 } else { 0.0 })
+}
