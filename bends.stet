@@ -17,7 +17,7 @@ pub data Options {
   flat_first: Bool = false,
   // Gives the segment with the largest xs a slope of 0.
   flat_last: Bool = false,
-  // The fewest distinct xs that a segment may cover, from 2 up.
+  // The fewest distinct xs that a segment may cover, from 2 up. It doesn't limit the ranges.
   min_inputs: Int = 3,
   max_bends: Int? = none,
   // How often a plausible range should hold the true value, between 0 and 1.

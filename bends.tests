@@ -140,6 +140,8 @@ test "a distant or very heavy point doesn't hide a bend" {
   expect found.bends.map(bend => bend.x_range.has(12.4)) == [true]
 }
 
+fn Range.is_finite(self) -> Bool { @low.is_finite() and @high.is_finite() }
+
 const awkward = [0.0, -0.0, 1.0, 1.0000000000000002, 2.0, -3.0, 0.1, 0.3, 7.0, 1e9, -1e-17, 1e17]
 const wild = [1e-160, 1e160, 5e-324, F64.max_value(), -F64.max_value()]
 
@@ -163,9 +165,10 @@ test "awkward numbers give a sound fit, and only wild ones are refused" (seed: u
   }
 
   expect found.noise.is_finite()
-  for bend in found.bends { expect bend.x_range.has(bend.x) }
+  for bend in found.bends { expect bend.x_range.has(bend.x) and bend.x_range.is_finite() }
   for segment in found.segments {
     expect segment.start.x < segment.end.x and segment.slope_range.has(segment.slope)
+    expect segment.slope_range.is_finite()
   }
 }
 

@@ -87,5 +87,15 @@ pub fn Inputs.line(self, from: Int, to: Int) -> Line {
     high /= 2
   }
 
+  if to - from < 2 { line.spread = token_spread(line, from > 0 and to < @xs.size) }
   line
+}
+
+// The spread for fewer than two inputs, which don't hold a slope. It isn't quite 0, or the variance
+// of the height at their own x would be 0 / 0. Between two knots, an input is also given a width of
+// a few last digits. A steep segment that's narrower than that could seem to fit it just by
+// rounding.
+fn token_spread(line: Line, is_between_knots: Bool) -> F64 {
+  width = if is_between_knots { 4.0 * F64.epsilon() * line.mean_x } else { 0.0 }
+  max(line.weight * width * width, 5e-324)
 }

@@ -18,7 +18,9 @@ pub fn Line.of_point(x: F64, y: F64, weight: F64) -> Line { Line { weight, mean_
 // so it stays accurate for a close fit, where running totals of x², xy and y² would cancel.
 pub fn Line.merged(self, other: Line) -> Line {
   (heavy, light) = if @weight >= other.weight { (self, other) } else { (other, self) }
-  if light.weight == 0.0 { return Line { ..heavy, error: heavy.error + light.error } }
+  if light.weight == 0.0 {
+    return Line { ..heavy, spread: heavy.spread + light.spread, error: heavy.error + light.error }
+  }
 
   weight = heavy.weight + light.weight
   share = light.weight / weight

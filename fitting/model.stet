@@ -18,7 +18,8 @@ pub fn Knot.anchor(self, line: Line) -> Line {
 }
 
 // Knots from left to right, with the weighted sum of squared residuals of their best segments.
-// Segment i ends at knot i.
+// Segment i ends at knot i. With no minimum of inputs, two knots may share a gap. The fit can then
+// jump there, and the error is the same for any two xs in it, in either order.
 pub data Chain { knots: List<Knot>, error: F64 }
 
 pub fn Chain.keep_better(edit self, take other: Chain) {
@@ -28,7 +29,8 @@ pub fn Chain.keep_better(edit self, take other: Chain) {
 pub fn Chain.knots_without(self, index: Int) -> List<Knot> { @knots[..index] + @knots[index + 1..] }
 
 // What's kept still while the rest of a chain is refitted, to see whether its value is plausible.
-pub type Hold = nothing | knot(Int) | slope(Int, F64)
+// `gap` keeps a knot in its gap, but lets it move there.
+pub type Hold = nothing | knot(Int) | gap(Int) | slope(Int, F64)
 
 pub data Model {
   inputs: read Inputs,
@@ -40,6 +42,9 @@ pub data Model {
 
 pub fn Model.holds_knot(self, index: Int) -> Bool { @hold == :knot(index) }
 
+// Whether a knot has to stay in its gap.
+pub fn Model.holds_gap(self, index: Int) -> Bool { @hold == :gap(index) or @holds_knot(index) }
+
 // A segment's slope, if it isn't free.
 pub fn Model.fixed_slope(self, segment: Int, knot_count: Int) -> F64? {
   if @hold is :slope(held, slope) and held == segment { return slope }
@@ -47,9 +52,14 @@ pub fn Model.fixed_slope(self, segment: Int, knot_count: Int) -> F64? {
   if is_flat { 0.0 } else { none }
 }
 
-// Whether a knot at this split leaves the minimum of inputs on each side.
-pub fn Model.is_clear_of_ends(self, split: Int) -> Bool {
-  @min_inputs <= split <= @inputs.count() - @min_inputs
+// The first and last splits that divide the inputs from..to, with the minimum on each side. Even if
+// that's 0, a knot stays within the data.
+pub fn Model.splits_within(self, from: Int, to: Int) -> (Int, Int) {
+  (max(from + @min_inputs, 1), min(to - @min_inputs, @inputs.count() - 1))
+}
+
+pub fn Model.middle_of_gap(self, split: Int) -> Knot {
+  Knot { split, x: (@inputs.xs[split - 1] + @inputs.xs[split]) / 2.0 }
 }
 
 // The inputs that belong to a segment, as from..to.

@@ -1,14 +1,33 @@
 // Finds plausible ranges by profile likelihood. A value is plausible if, with it held and all else
 // refitted, the error rises by less than an F test with one degree of freedom would notice. Unlike
 // a standard error, that allows for an error that has kinks and isn't symmetric.
+//
+// The caller's minimum of inputs binds only the best chain. The truth needn't keep to it, so the
+// refits here don't either.
 
 import ./model { Chain, Knot, Model }
-import ./refine { polish }
+import ./refine { hop_gaps, polish }
 import ./scan { Stretch }
 import ./student
 
 // An edge is found to within this share of its distance from the estimate.
 const edge_tolerance = 1e-7
+
+// The fewest inputs in a segment of the fits that a knot's range spans.
+const min_inputs_for_knots = 0
+
+// The same for a slope's range. A segment with fewer could have any slope at all.
+const min_inputs_for_slopes = 2
+
+// How many of the rivals that tilt a segment most are followed to a slope's edge.
+const rivals_followed = 12
+
+// How many knots on each side count as near one. Searching harder only among those keeps a fit with
+// many knots quick.
+const near_knots = 2
+
+// How many gaps in a row are probed before any is passed over.
+const close_probes = 8
 
 pub table Side | sign: Int {
   low          | -1
@@ -19,21 +38,75 @@ fn Side.is_beyond(self, value: F64, other: F64) -> Bool {
   if self is :low { value < other } else { value > other }
 }
 
-pub type Profile { pub readonly model: Model, pub readonly best: Chain, error_limit: F64 }
+pub type Profile {
+  // Its minimum of inputs is the one for knots.
+  pub readonly model: Model,
+  pub readonly best: Chain,
+  error_limit: F64,
+  // Plausible chains, from which the edges of the knots' ranges and the slopes' are sought. The
+  // error has many local minima, so small steps from the best chain wouldn't come to them all.
+  knot_rivals: List<Chain>,
+  slope_rivals: List<Chain>,
+}
 
 pub fn Profile.new(model: Model, take best: Chain, confidence: F64) -> Profile {
   t = student.critical_value(confidence, model.degrees_of_freedom(best.knots.size))
-  error_limit = best.error + t * t * model.variance(best)
-  Profile { model, best, error_limit }
+  var profile = Profile {
+    model: Model { ..model, min_inputs: min_inputs_for_knots },
+    best,
+    error_limit: best.error + t * t * model.variance(best),
+    knot_rivals: [best],
+    slope_rivals: [best],
+  }
+
+  for index in 0..best.knots.size {
+    for side in Side.all { profile.gather_rivals(index, side) }
+  }
+
+  profile
+}
+
+fn Profile.slope_model(self) -> Model { Model { ..@model, min_inputs: min_inputs_for_slopes } }
+
+fn Profile.is_plausible(self, chain: Chain) -> Bool { chain.error <= @error_limit }
+
+// The farthest split at which a knot is tried once it has become implausible. That's past the knots
+// that are near it.
+fn Profile.horizon(self, index: Int, side: Side) -> Int {
+  @best.knots.get(index + side.sign * (near_knots + 1))?.split else @end_gap(side)
+}
+
+// Walks a knot to one side, and keeps the plausible chains on the way.
+fn Profile.gather_rivals(edit self, index: Int, side: Side) {
+  var splits = probes(side, @best.knots[index].split, @horizon(index, side))
+
+  // It may do as well by taking over its neighbor's bend, however badly it does on the way there.
+  if @best.knots.get(index + side.sign) is some(neighbor) { _ = splits.push_unique(neighbor.split) }
+
+  var inside = @best
+  for split in splits {
+    rival = with_knot_in_gap(@model, inside, index, split)
+    if not @is_plausible(rival) { continue }
+    inside = rival
+    @knot_rivals.push(rival)
+
+    has_room = split >= (index + 1) * min_inputs_for_slopes
+      and @model.inputs.count() - split >= (@best.knots.size - index) * min_inputs_for_slopes
+    if not has_room { continue }
+    spaced = with_knot_in_gap(@slope_model(), @best, index, split)
+    if @is_plausible(spaced) { @slope_rivals.push(spaced) }
+  }
 }
 
 // The lowest or highest plausible x for a knot. There may be implausible ones on the way there.
 pub fn Profile.knot_edge(self, index: Int, side: Side) -> F64 {
   xs = @model.inputs.xs
-  var inside = @farthest_alone(index, side), outside: Knot? = none
-  for probe in @probes(index, side, inside.knots[index].split) {
+  var inside = @farthest(index, side), outside: Knot? = none
+  for split in probes(side, inside.knots[index].split, @end_gap(side)) {
+    if outside is not none and side.sign * (split - @horizon(index, side)) > 0 { break }
+    probe = @deciding_place(index, side, split)
     chain = @with_knot_held(inside, index, probe)
-    if chain.error <= @error_limit {
+    if @is_plausible(chain) {
       inside = chain
       outside = none
     } else if outside is none {
@@ -42,7 +115,7 @@ pub fn Profile.knot_edge(self, index: Int, side: Side) -> F64 {
   }
 
   near = inside.knots[index]
-  far = outside else return @edge_past_wall(index, side, near.x)
+  far = outside else return if side is :low { xs[0] } else { xs[xs.size - 1] }
   (first, last) = (min(near.split, far.split), max(near.split, far.split))
   @bisect(@best.knots[index].x, inside, near.x, far.x, (chain, x) => {
     split = first + xs[first..last].partition_point(input => input < x)
@@ -55,23 +128,28 @@ pub fn Profile.slope_edge(self, segment: Int, side: Side) -> F64 {
   estimate = @model.lines(@best.knots)[segment].slope
   if @model.fixed_slope(segment, @best.knots.size) is not none { return estimate }
 
-  var chain = @most_tilted(segment, side)
-  line = @model.lines(chain.knots)[segment]
+  var edge = estimate
+  for rival in @most_tilted(segment, side) {
+    if @tilt(rival.knots, segment, side) is some(slope) and side.is_beyond(slope, edge) {
+      edge = slope
+    }
 
-  // One step would just reach the edge, if the knots were known exactly.
-  var inside = line.slope
-  var step = F64(side.sign) * (@error_limit - @best.error).sqrt() / line.spread.sqrt()
-  while step != 0.0 {
-    refitted = @with_slope_held(chain, segment, inside + step)
-    if not (refitted.error <= @error_limit) { break }
-    chain = refitted
-    inside += step
-    step *= 2.0
+    // Few rivals get past the edge so far, and a tiny first step shows that with a single refit.
+    var chain = rival, step = edge_tolerance / 2.0 * (edge - estimate)
+    while step != 0.0 {
+      refitted = @with_slope_held(chain, segment, edge + step)
+      if not @is_plausible(refitted) { break }
+      chain = refitted
+      edge += step
+      step = edge - estimate
+    }
+
+    edge = @bisect(estimate, chain, edge, edge + step, (start, slope) => {
+      @with_slope_held(start, segment, slope)
+    })
   }
 
-  @bisect(estimate, chain, inside, inside + step, (start, slope) => {
-    @with_slope_held(start, segment, slope)
-  })
+  edge
 }
 
 // Narrows the step from a plausible value to one that isn't, and returns its plausible end.
@@ -88,7 +166,7 @@ fn Profile.bisect(
     middle = (inside + outside) / 2.0
     if middle == inside or middle == outside { break }
     refitted = refit(chain, middle)
-    if refitted.error <= @error_limit {
+    if @is_plausible(refitted) {
       inside = middle
       chain = refitted
     } else {
@@ -99,108 +177,81 @@ fn Profile.bisect(
   inside
 }
 
-fn Profile.is_outermost(self, index: Int, side: Side) -> Bool {
-  index == if side is :low { 0 } else { @best.knots.size - 1 }
+fn Profile.end_gap(self, side: Side) -> Int {
+  if side is :low { 1 } else { @model.inputs.count() - 1 }
 }
 
-// The farthest split at which a knot is tried. The outermost knot is let off the minimum of inputs,
-// or its range could never reach the end of the data. It only leaves enough to fix a line.
-fn Profile.wall(self, index: Int, side: Side) -> Int {
-  (segments_beyond, is_flat) = match side {
-    :low => (index + 1, @model.flat_first)
-    :high => (@best.knots.size - index, @model.flat_last)
+// The place in a gap that has to be plausible for a knot's range to reach the gap's outer side.
+// That's the outer side itself, except in the end gap. A segment that may slope can pass through
+// the end input from anywhere else in that gap, so all of it is as plausible as its inner side.
+fn Profile.deciding_place(self, index: Int, side: Side, split: Int) -> Knot {
+  (inner, outer, segment_beyond) = match side {
+    :low => (split, split - 1, index)
+    :high => (split - 1, split, index + 1)
   }
 
-  needed = if segments_beyond > 1 {
-    segments_beyond * @model.min_inputs
-  } else if is_flat {
-    1
-  } else {
-    2
+  may_slope = @model.fixed_slope(segment_beyond, @best.knots.size) is none
+  Knot {
+    split,
+    x: @model.inputs.xs[if may_slope and split == @end_gap(side) { inner } else { outer }],
   }
-
-  if side is :low { needed } else { @model.inputs.count() - needed }
-}
-
-// The edge for a knot that's still plausible at its wall. A sloped outer segment can pass through
-// the end input from anywhere in the last gap, so all of that gap is as plausible as the wall is.
-fn Profile.edge_past_wall(self, index: Int, side: Side, wall_x: F64) -> F64 {
-  xs = @model.inputs.xs
-  if not @is_outermost(index, side) { return wall_x }
-  if side is :low { xs[0] } else { xs[xs.size - 1] }
 }
 
 // The best place in each gap where a knot is plausible without moving any other, from left to
 // right.
-fn Profile.places_alone(self, index: Int) -> List<Knot> {
-  knots = @best.knots
-  left_anchor = @model.left_anchors(knots)[index]
-  right_anchor = @model.right_anchors(knots)[index + 1]
-  stretch = Stretch.around(@model, knots, index, left_anchor, right_anchor)
-  var first = stretch.from + @model.min_inputs, last = stretch.to - @model.min_inputs
-  if @is_outermost(index, :low) { first = @wall(index, :low) }
-  if @is_outermost(index, :high) { last = @wall(index, :high) }
-  placements = stretch.placements(@model.inputs, first, last)
+fn Profile.places_alone(self, model: Model, knots: [Knot], index: Int) -> List<Knot> {
+  left_anchor = model.left_anchors(knots)[index]
+  right_anchor = model.right_anchors(knots)[index + 1]
+  stretch = Stretch.around(model, knots, index, left_anchor, right_anchor)
+  (first, last) = model.splits_within(stretch.from, stretch.to)
+  placements = stretch.placements(model.inputs, first, last)
   placements.filter(place => place.error <= @error_limit).map(place => place.knot)
 }
 
-// The best chain, with one knot moved to its farthest plausible gap.
-fn Profile.farthest_alone(self, index: Int, side: Side) -> Chain {
+// The rival that has a knot farthest to one side, with that knot moved on to its farthest plausible
+// gap.
+fn Profile.farthest(self, index: Int, side: Side) -> Chain {
   var knots = @best.knots
-  for place in @places_alone(index) {
+  for rival in @knot_rivals {
+    if side.is_beyond(rival.knots[index].x, knots[index].x) { knots = rival.knots }
+  }
+
+  for place in @places_alone(@model, knots, index) {
     if side.is_beyond(place.x, knots[index].x) { knots[index] = place }
   }
 
   @model.chain(knots)
 }
 
-// Places from a split out to the wall. They're at every input at first, and then ever sparser.
-fn Profile.probes(self, index: Int, side: Side, start: Int) -> List<Knot> {
-  room = side.sign * (@wall(index, side) - start)
-  var distances = List<Int>(), next = 0
-  while next < room {
-    distances.push(next)
-    next += 1 + next / 4
-  }
+// The lowest or highest slope that's plausible for a segment without moving any knot.
+fn Profile.tilt(self, knots: [Knot], segment: Int, side: Side) -> F64? {
+  line = @model.lines(knots)[segment]
+  slope = line.slope + F64(side.sign) * (@error_limit - line.error).sqrt() / line.spread.sqrt()
+  if slope.is_finite() { slope } else { none }
+}
 
-  distances.push(room)
-  distances.map(distance => {
-    split = start + side.sign * distance
-    Knot { split, x: @model.inputs.xs[if side is :low { split - 1 } else { split }] }
+// The few plausible chains that let a segment tilt most, in that order.
+fn Profile.most_tilted(self, segment: Int, side: Side) -> List<Chain> {
+  var rivals = @slope_rivals + [@tilted_alone(segment, side)]
+  rivals.sort_by(rival => {
+    slope = @tilt(rival.knots, segment, side) else return F64.infinity()
+    if side is :low { slope } else { -slope }
   })
+
+  rivals.dedup_by(rival => rival.knots.map(knot => knot.split))
+  rivals.truncate(rivals_followed)
+  rivals
 }
 
-// Puts a knot in a place, pushes aside any that are in its way, and refits the others.
-fn Profile.with_knot_held(self, chain: Chain, index: Int, place: Knot) -> Chain {
-  xs = @model.inputs.xs
-  var knots = chain.knots
-  knots[index] = place
-  for i in reverse 0..index {
-    split = knots[i + 1].split - @model.min_inputs
-    if knots[i].split > split { knots[i] = Knot { split, x: xs[split] } }
-  }
-
-  for i in index + 1..knots.size {
-    split = knots[i - 1].split + @model.min_inputs
-    if knots[i].split < split { knots[i] = Knot { split, x: xs[split - 1] } }
-  }
-
-  held = Model { ..@model, hold: :knot(index) }
-  polish(held, held.chain(knots))
-}
-
-// The best chain, with one end of a segment moved to the plausible gap that tilts it most. A
-// distant gap can give quite another slope, which small steps from the best chain would never come
-// to.
-fn Profile.most_tilted(self, segment: Int, side: Side) -> Chain {
+// The best chain, with one end of a segment moved to the plausible gap that lets it tilt most. This
+// tries the gaps that the probes pass over.
+fn Profile.tilted_alone(self, segment: Int, side: Side) -> Chain {
   var found = @best.knots, slope = @model.lines(@best.knots)[segment].slope
   for index in max(0, segment - 1)..min(segment + 1, @best.knots.size) {
     var knots = @best.knots
-    for place in @places_alone(index) {
-      if not @model.is_clear_of_ends(place.split) { continue }
+    for place in @places_alone(@slope_model(), @best.knots, index) {
       knots[index] = place
-      tilted = @model.lines(knots)[segment].slope
-      if side.is_beyond(tilted, slope) {
+      if @tilt(knots, segment, side) is some(tilted) and side.is_beyond(tilted, slope) {
         found = knots
         slope = tilted
       }
@@ -210,7 +261,59 @@ fn Profile.most_tilted(self, segment: Int, side: Side) -> Chain {
   @model.chain(found)
 }
 
+fn Profile.with_knot_held(self, chain: Chain, index: Int, place: Knot) -> Chain {
+  knots = with_knot_at(@model, chain.knots, index, place)
+  @refit(Model { ..@model, hold: :knot(index) }, knots, index)
+}
+
 fn Profile.with_slope_held(self, chain: Chain, segment: Int, slope: F64) -> Chain {
-  held = Model { ..@model, hold: :slope(segment, slope) }
-  polish(held, held.chain(chain.knots))
+  @refit(Model { ..@slope_model(), hold: :slope(segment, slope) }, chain.knots, segment)
+}
+
+// Refits what isn't held. Before it settles for an implausible chain, it tries harder with the
+// knots that are near the given one.
+fn Profile.refit(self, held: Model, take knots: List<Knot>, index: Int) -> Chain {
+  chain = polish(held, held.chain(knots))
+  if @is_plausible(chain) { return chain }
+  hop_gaps(held, chain, max(0, index - near_knots), min(index + near_knots + 1, chain.knots.size))
+}
+
+// Splits from start to end, or none if start is beyond it. They're at every gap at first, and then
+// ever sparser.
+fn probes(side: Side, start: Int, end: Int) -> List<Int> {
+  room = side.sign * (end - start)
+  var splits = List<Int>(), distance = 0
+  while distance < room {
+    splits.push(start + side.sign * distance)
+    distance += if distance < close_probes { 1 } else { distance / 2 }
+  }
+
+  if room >= 0 { splits.push(end) }
+  splits
+}
+
+// Refits a chain with a knot anywhere in one gap. The others settle first, or the knot would go to
+// the side of the gap that suits where they were.
+fn with_knot_in_gap(model: Model, chain: Chain, index: Int, split: Int) -> Chain {
+  moved = model.chain(with_knot_at(model, chain.knots, index, model.middle_of_gap(split)))
+  settled = polish(Model { ..model, hold: :knot(index) }, moved)
+  polish(Model { ..model, hold: :gap(index) }, settled)
+}
+
+// Puts a knot in a place, and pushes aside any that are in its way. They go to the far side of
+// their gaps, which keeps them in order if they share one with it.
+fn with_knot_at(model: Model, take knots: List<Knot>, index: Int, place: Knot) -> List<Knot> {
+  xs = model.inputs.xs
+  knots[index] = place
+  for i in reverse 0..index {
+    split = knots[i + 1].split - model.min_inputs
+    if knots[i].split >= split { knots[i] = Knot { split, x: xs[split - 1] } }
+  }
+
+  for i in index + 1..knots.size {
+    split = knots[i - 1].split + model.min_inputs
+    if knots[i].split <= split { knots[i] = Knot { split, x: xs[split] } }
+  }
+
+  knots
 }

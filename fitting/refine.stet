@@ -35,6 +35,24 @@ pub fn polish(model: Model, take start: Chain) -> Chain {
   })
 }
 
+// Tries each of the knots from..to in the gaps next to its own, with the others following it. The
+// error often has a ridge at an input, which `polish` can't cross if that only pays once the others
+// have moved too.
+pub fn hop_gaps(model: Model, take start: Chain, from: Int, to: Int) -> Chain {
+  until_settled(start, (edit chain) => {
+    for i in from..to {
+      if model.holds_gap(i) { continue }
+      var knots = copy chain.knots
+      (first, last) = model.splits_within(model.span(knots, i).0, model.span(knots, i + 1).1)
+      for split in [knots[i].split - 1, knots[i].split + 1] {
+        if not (first <= split <= last) { continue }
+        knots[i] = model.middle_of_gap(split)
+        chain.keep_better(move_to_crossings(model, knots))
+      }
+    }
+  })
+}
+
 fn until_settled(take chain: Chain, round: fn(edit Chain)) -> Chain {
   for _ in 0..max_rounds {
     target = chain.error * (1.0 - least_gain)
@@ -61,13 +79,14 @@ fn shift_together(model: Model, edit chain: Chain) {
 // The knot, and the same share of the way across the gaps that are a stride away.
 fn shifts(model: Model, chain: Chain, index: Int, stride: Int) -> List<Knot> {
   knot = chain.knots[index]
-  if model.holds_knot(index) { return [knot] }
+  if model.holds_gap(index) { return [knot] }
 
   xs = model.inputs.xs
   share = (knot.x - xs[knot.split - 1]) / (xs[knot.split] - xs[knot.split - 1])
+  (first, last) = model.splits_within(0, xs.size)
   var knots: List<Knot> = [knot]
   for split in [knot.split - stride, knot.split + stride] {
-    if model.is_clear_of_ends(split) {
+    if first <= split <= last {
       x = xs[split - 1] + share * (xs[split] - xs[split - 1])
       knots.push(Knot { split, x: min(x, xs[split]) })  // Rounding could carry x past the gap.
     }
@@ -83,9 +102,11 @@ fn slide_each(model: Model, take knots: List<Knot>) -> Chain {
   for i in 0..knots.size {
     if not model.holds_knot(i) {
       stretch = Stretch.around(model, knots, i, left_anchor, right_anchors[i + 1])
-      first = max(stretch.from + model.min_inputs, knots[i].split - slide_reach)
-      last = min(stretch.to - model.min_inputs, knots[i].split + slide_reach)
-      placements = stretch.placements(model.inputs, first, last)
+      (first, last) = model.splits_within(stretch.from, stretch.to)
+      split = knots[i].split
+      reach = if model.holds_gap(i) { 0 } else { slide_reach }
+      placements =
+        stretch.placements(model.inputs, max(first, split - reach), min(last, split + reach))
       if placements.min_by(placement => placement.error) is some(best) { knots[i] = best.knot }
     }
 

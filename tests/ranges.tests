@@ -80,6 +80,13 @@ test "a bend that rests on one stray point at the end is poorly located" {
   expect fit(points).bends.map(bend => bend.is_poorly_located) == [true]
 }
 
+test "an inner bend is poorly located too, if its range reaches the end" {
+  points = samples.along(30, 1.0, 1, x => if x == 29.0 { 100.0 } else { 0.0 })
+  found = fit(points, Options { penalty: 0.0, max_bends: 2 })
+  expect found.bends.map(bend => bend.x_range.high) == [29.0, 29.0]
+  expect found.bends.all(bend => bend.is_poorly_located)
+}
+
 test "a straight line's slope has the textbook interval" {
   points = List.filled_by(5, i => Point { x: F64(i), y: [2.0, 4.0, 5.0, 4.0, 5.0][i] })
   range = fit(points).segments[0].slope_range
@@ -219,4 +226,9 @@ test "three bends that only just have room leave nothing plausible out of their 
   trial = Trial(points, Flats {}, 3, 3)
   expect trial.found.bends.size == 3
   expect not trial.leaves_out_a_bend() and not trial.leaves_out_a_slope()
+}
+
+test "two bends that differ from an input only by rounding don't fake a plausible fit" {
+  trial = Trial(samples.ragged(12, 11828), Flats {}, 2, 3)
+  expect trial.bend_misfit(1, trial.found.bends[1].x_range.high - 1e-4) < 1.0001
 }
