@@ -27,7 +27,7 @@ That prints `Bend at 22.9 (22.1 to 23.6)`. [demo/main.stet](demo/main.stet) fits
 | Option | Default | Meaning |
 |-|-|-|
 | `flat_first`, `flat_last` | false | The segment with the smallest, or the largest, xs is flat. |
-| `min_inputs` | 3 | The fewest distinct xs in a segment, from 2 up. |
+| `min_inputs` | 3 | The fewest distinct xs in a returned segment, from 2 up. |
 | `max_bends` | none | The most bends to try. |
 | `confidence` | 0.95 | How often a range should hold the true value. |
 | `penalty` | 2.0 | Each bend adds this many times ln(number of points) to the score. Raise it for fewer bends. |
@@ -47,8 +47,10 @@ It fails with a `Problem` for a number that isn't finite, a negative weight, a b
 ## How it works, and how far to trust it
 - **The search.** The fit is weighted least squares. A single bend is the best there is, on or between the points. Several are placed by a coarse scan and then refined, which isn't exhaustive: it matched a full search on over 99% of small random samples.
 - **The score** for n points is `n ln(variance / variance with no bends) + penalty × bends × ln(n)`, where a variance is the weighted squared error per degree of freedom. A noisy straight line got a false bend in about 8% of trials with 12 points, 4% with 30, and under 1% with 100.
-- **A range** spans the values that, with all else refitted, an F test can't reject. With several bends, that refitting is a local search too. In trials, 95% ranges held the truth about 95% of the time for one clear bend, and about 91% for a faint one or for two. They take the number of bends as known and the noise as independent. Readings that drift together will give too many bends, and ranges that are too narrow.
-- **Time.** With one or two bends, 365 points take about 0.05 s, 100,000 take 1 s, and a million take 5 s and 220 MB. Time grows faster than the number of bends, and 30 in 2,000 points take about 8 s. So set `max_bends` for a smooth curve with little noise, where each further bend helps.
+- **A range** spans the values that, with all else refitted, an F test against the returned fit can't reject. The refits have as many bends and the same flat limits, but `min_inputs` doesn't bind them. For a bend's range, their bends need only be in order and within the data. For a slope's, each segment has to cover two distinct xs, which keeps the range finite. So a true slope that rests on fewer than two inputs may lie outside its range.
+- **With several bends, that refitting is a local search too.** On twelve points, some range fell short of a full search's in under 1% of years of bills with two bends. For ragged samples it was about 2% with two bends, and 8% with three.
+- **How often ranges hold the truth.** In trials, 95% ranges did about 95% of the time for one clear bend, and about 91% for a faint one or for two. On twelve monthly bills with two bends 3 to 8 degrees apart, they held each true bend, and the flat middle's slope, about 97% of the time with noise of 1, and 92% with noise of 3. Those bills rose from 100 by 6 or 8 a degree, and only the years that got two bends are counted, which were 83% and 65% of 2,000. Ranges take the number of bends as known and the noise as independent. Readings that drift together will give too many bends, and ranges that are too narrow.
+- **Time.** With one or two bends, 365 points take about 0.06 s, 100,000 take 1 s, and a million take 5 s and 220 MB. Time grows faster than the number of bends, and 30 in 2,000 points take about 10 s. So set `max_bends` for a smooth curve with little noise, where each further bend helps.
 
 ## What's checked
 **Proved,** of every fit that's returned:
@@ -57,6 +59,6 @@ It fails with a `Problem` for a number that isn't finite, a negative weight, a b
 - A bend is marked as poorly located exactly when its range reaches the start of the first segment or the end of the last. That those are the ends of the data is only tested.
 - It has at most `max_bends` bends, and none of its points had a NaN, an infinity or a negative weight.
 
-**Checked on every call:** each segment covers at least `min_inputs` distinct xs, and the corners, slopes, scores and noise are finite.
+**Checked on every call:** each segment covers at least `min_inputs` distinct xs, and the corners, slopes, slopes' ranges, scores and noise are finite.
 
-**Only tested:** that good input gets a fit, that flat segments are flat, and all the numbers. Slopes, positions, scores and the edges of ranges are compared with a plain regression and a full search (tests/plain.tests). test/statistics.stet counts false bends, and how often ranges hold the truth.
+**Only tested:** that good input gets a fit, that flat segments are flat, that a range holds its estimate, that a bend's range is finite and never stops just for `min_inputs`, and all the numbers. Slopes, positions, scores and the edges of ranges are compared with a plain regression and a full search (tests/plain.tests). test/statistics.stet counts false bends, and how often ranges hold the truth.
