@@ -38,8 +38,8 @@ test "every fit keeps the rules" (seed: u32, flats: Flats, min_inputs: MinInputs
   expected = plain.fit_at(points, found.bends.map(bend => bend.x), flats)
 
   expect found.segments[0].start.x == xs[0] and found.segments[count].end.x == xs[xs.size - 1]
+  expect plain.has_enough_inputs(found.segments, points, min_inputs)
   for i, segment in found.segments {
-    expect xs.count(x => segment.start.x <= x <= segment.end.x) >= min_inputs
     expect segment.slope.is_near(expected.coefficients[i], 1e-6)
     expect segment.slope_range.has(segment.slope)
     rise = segment.end.y - segment.start.y
@@ -62,6 +62,31 @@ test "every fit keeps the rules" (seed: u32, flats: Flats, min_inputs: MinInputs
   n = F64(points.size)
   score = n * (variance / plain.variance(points, [], flats)).ln() + 2.0 * F64(count) * n.ln()
   expect found.scores[count].is_near(score, 1e-6)
+}
+
+test "an input that's right at a bend counts for only one of its segments" {
+  // The exact fit bends at inputs, so it would have just enough if they counted for both sides.
+  min_inputs = each(2..=5)
+  run = F64(min_inputs - 1)
+  count = 1 + each(4, 5) * (min_inputs - 1)
+  zigzag = samples.along(count, 0.0, 1, x => (x.floor_mod(2.0 * run) - run).abs())
+  found = fit(zigzag + zigzag, Options { min_inputs, penalty: 0.0 })
+  expect not found.bends.is_empty() and plain.has_enough_inputs(found.segments, zigzag, min_inputs)
+
+  if min_inputs > 2 {
+    exact = fit(zigzag, Options { min_inputs: min_inputs - 1 })
+    expect exact.noise < 1e-9 and not plain.has_enough_inputs(exact.segments, zigzag, min_inputs)
+  }
+}
+
+test "a step or a stray point doesn't draw a segment below the minimum" (
+  seed: u32,
+  flats: Flats,
+  min_inputs: MinInputs,
+) {
+  points = samples.abrupt(6 + seed % 14, seed)
+  found = fit(points, Options { flat_first: flats.first, flat_last: flats.last, min_inputs })
+  expect plain.has_enough_inputs(found.segments, points, min_inputs)
 }
 
 test "the order of the points doesn't matter, and nor do points of weight 0" (seed: u32) {
@@ -164,7 +189,7 @@ test "awkward numbers give a sound fit, and only wild ones are refused" (seed: u
     return
   }
 
-  expect found.noise.is_finite()
+  expect found.noise.is_finite() and plain.has_enough_inputs(found.segments, points, 2)
   for bend in found.bends { expect bend.x_range.has(bend.x) and bend.x_range.is_finite() }
   for segment in found.segments {
     expect segment.start.x < segment.end.x and segment.slope_range.has(segment.slope)

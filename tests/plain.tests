@@ -1,6 +1,6 @@
 // A slow, obvious version of the fit, by textbook regression. It calls none of the package's code.
 
-import ../bends { Point }
+import ../bends { Point, Segment }
 
 // A fit's weighted sum of squared residuals, and its coefficient for each column.
 pub data Solution { error: F64, coefficients: List<F64> }
@@ -82,6 +82,19 @@ pub fn distinct_xs(points: [Point]) -> List<F64> {
   var xs = points.filter(point => point.weight > 0.0).map(point => point.x).sorted()
   xs.dedup()
   xs
+}
+
+// Whether each segment can be dealt its own inputs, so that one at a bend goes to only one side.
+pub fn has_enough_inputs(segments: [Segment], points: [Point], min_inputs: Int) -> Bool {
+  var unused = distinct_xs(points)
+  for segment in segments {
+    for _ in 0..min_inputs {
+      at = unused.find_where(x => segment.start.x <= x <= segment.end.x) else return false
+      unused.remove(at)
+    }
+  }
+
+  true
 }
 
 // Where a bend may be: at one input if low == high, or else between two.
