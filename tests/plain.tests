@@ -180,6 +180,20 @@ fn choices(places: [F64], bend_count: Int) -> List<List<Spot>> {
   found
 }
 
+// The bends of each fit that has at most this error, and bends only at different inner inputs.
+// That's far fewer fits than a full search tries, which leaves time for more bends.
+pub fn fits_at_inputs(points: [Point], bend_count: Int, flats: Flats, most: F64) -> List<List<F64>> {
+  xs = distinct_xs(points)
+  var placings: List<List<F64>> = [[]]
+  for _ in 0..bend_count {
+    placings = placings.flat_map(bends => {
+      xs[1..xs.size - 1].filter(x => bends.all(bend => bend < x)).map(x => bends + [x])
+    })
+  }
+
+  placings.filter(bends => fit_at(points, bends, flats).error <= most)
+}
+
 // Lets the fit jump at each bend that's between inputs, and then moves the bend to where the two
 // lines cross. The error is infinite if that's outside its spot.
 fn error_in(spots: [Spot], points: [Point], flats: Flats, held: HeldSlope?) -> F64 {

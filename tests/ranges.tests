@@ -124,9 +124,23 @@ type MinInputs = Int where 2 <= it <= 4
 // A fit, with what it takes to check its ranges by a full search.
 data Trial { points: List<Point>, flats: Flats, found: Fit, limit: F64 }
 
-fn Trial.new(points: [Point], flats: Flats, min_inputs: Int, max_bends: Int) -> Trial {
-  found =
-    fit(points, Options { flat_first: flats.first, flat_last: flats.last, min_inputs, max_bends })
+fn Trial.new(
+  points: [Point],
+  flats: Flats,
+  min_inputs: Int,
+  max_bends: Int,
+  penalty: F64 = 2.0,
+) -> Trial {
+  options = Options {
+    flat_first: flats.first,
+    flat_last: flats.last,
+    min_inputs,
+    max_bends,
+    lookahead: max(4, max_bends),
+    penalty,
+  }
+
+  found = fit(points, options)
   Trial { points, flats, found, limit: error_limit(points, found, flats) }
 }
 
@@ -175,17 +189,20 @@ test "a bend's range stops only where no fit at all is plausible, or the data en
   flats: Flats,
   min_inputs: MinInputs,
 ) {
-  trial = Trial(shape.sample(seed), flats, min_inputs, 2)
+  check_bend_edges(Trial(shape.sample(seed), flats, min_inputs, 2))
+}
+
+fn check_bend_edges(trial: Trial) {
   xs = plain.distinct_xs(trial.points)
   for index, bend in trial.found.bends {
     Range { low, high } = bend.x_range
     margin = 1e-4 * (high - low)
     for (edge, outward) in [(low, -margin), (high, margin)] {
       expect trial.bend_misfit(index, edge - outward) < 1.0001
-      if edge == xs[0] or edge == xs[11] {
+      if edge == xs[0] or edge == xs[xs.size - 1] {
         expect bend.is_poorly_located
       } else {
-        expect trial.bend_misfit(index, (edge + outward).clamp(xs[0], xs[11])) > 0.9999
+        expect trial.bend_misfit(index, (edge + outward).clamp(xs[0], xs[xs.size - 1])) > 0.9999
       }
     }
   }
@@ -231,4 +248,101 @@ test "three bends that only just have room leave nothing plausible out of their 
 test "two bends that differ from an input only by rounding don't fake a plausible fit" {
   trial = Trial(samples.ragged(12, 11828), Flats {}, 2, 3)
   expect trial.bend_misfit(1, trial.found.bends[1].x_range.high - 1e-4) < 1.0001
+}
+
+// Past eight gaps, the probes skip more and more of them. Bare noise is the hardest case for that:
+// with no penalty it gets a bend, which is plausible in short stretches that lie far apart.
+test "in long data, a lone bend's range takes in every stretch that's plausible" (
+  seed: u32,
+  flats: Flats,
+  min_inputs: MinInputs,
+) {
+  trial = Trial(samples.along(60 + seed % 60, 1.0, seed, _ => 0.0), flats, min_inputs, 1, 0.0)
+  check_bend_edges(trial)
+  expect not trial.leaves_out_a_bend()
+}
+
+test "in long data, the ranges of two bends stop only where no fit is plausible" {
+  set_time_limit(120s)
+  is_abrupt = each(false, true)
+  var tried = 0, longest = 0
+  for seed in 0..16 {
+    points = if is_abrupt {
+      samples.abrupt(48, seed)
+    } else {
+      samples.along(48, 1.0, seed, x => 0.3 * x.clamp(12.0, 36.0))
+    }
+
+    trial = Trial(points, Flats { first: seed % 5 == 0, last: seed % 7 == 0 }, 2 + seed % 5, 2, 1.0)
+    if trial.found.bends.size < 2 { continue }
+    check_bend_edges(trial)
+
+    // The search is local. It misses one step at 6 and 7, which has 0.995 of the plausible error.
+    left_out = trial.left_out_at_inputs()
+    expect left_out.all(places => not is_abrupt and seed == 6 and places == [6.0, 7.0])
+
+    tried += 1
+    for bend in trial.found.bends {
+      longest = max(longest, plain.distinct_xs(points).count(x => bend.x_range.has(x)))
+    }
+  }
+
+  // Some range of the faint bends has to reach the gaps that are passed over.
+  expect tried >= 6 and (is_abrupt or longest > 20)
+}
+
+// The plausible fits whose bends are all at inputs.
+fn Trial.plausible_at_inputs(self) -> List<List<F64>> {
+  plain.fits_at_inputs(@points, @found.bends.size, @flats, 0.9999 * @limit)
+}
+
+// Those of them that have a bend outside its range.
+fn Trial.left_out_at_inputs(self) -> List<List<F64>> {
+  @plausible_at_inputs().filter(places => {
+    not every i, x in places { @found.bends[i].x_range.has(x) }
+  })
+}
+
+// A bend's horizon is the third bend along, so it takes four to have one short of the data's end.
+fn four_spare_bends(seed: Int) -> Trial {
+  trial = Trial(samples.along(15, 1.0, seed, _ => 0.0), Flats {}, 2, 4, 0.0)
+  expect trial.found.bends.size == 4
+  trial
+}
+
+test "a range goes past its horizon for as long as the bend is plausible, and no farther" {
+  set_time_limit(120s)
+  trial = four_spare_bends(each(12, 34))
+  (first, last) = (trial.found.bends[0], trial.found.bends[3])
+  expect first.x_range.high > last.x and last.x_range.low < first.x
+  expect trial.left_out_at_inputs().is_empty()
+  expect trial.bend_misfit(0, first.x_range.high - 1e-3) < 1.0001
+  expect trial.bend_misfit(3, last.x_range.low + 1e-3) < 1.0001
+}
+
+// Each of these has a range that would fall short if the horizon were the second bend along.
+test "before its horizon, a range crosses places where the bend is implausible" {
+  expect four_spare_bends(each(34, 335, 393)).left_out_at_inputs().is_empty()
+}
+
+test "with four or five true bends, ranges leave out no plausible fit that bends at inputs" {
+  set_time_limit(120s)
+  count = each(4, 5)
+  var tried = 0
+  for seed in 0..6 {
+    trial = Trial(samples.zigzag(3 * (count + 1), count, 0.15, seed), Flats {}, 2 + seed % 2, count)
+    if trial.found.bends.size < count { continue }
+    tried += 1
+    expect trial.left_out_at_inputs().is_empty()
+  }
+
+  expect tried >= 4
+}
+
+// Each has an edge between two probes that are several gaps apart, or just short of the last one.
+test "an edge is found among the gaps that the probes pass over" {
+  set_time_limit(120s)
+  trial = Trial(samples.faint_ramp(each(43, 73, 74)), Flats {}, 3, 2, 0.5)
+  expect trial.found.bends.size == 2
+  check_bend_edges(trial)
 }

@@ -42,6 +42,17 @@ pub fn year(seed: Int) -> List<Point> {
   })
 }
 
+// Points on a zigzag whose bends are evenly spaced.
+pub fn zigzag(count: Size, bend_count: Int, noise: F64, seed: Int) -> List<Point> {
+  run = F64(count) / F64(bend_count + 1)
+  along(count, noise, seed, x => (x.floor_mod(2.0 * run) - run).abs())
+}
+
+// Many points on a ramp so faint that its two bends are plausible far from where they're found.
+pub fn faint_ramp(seed: Int) -> List<Point> {
+  along(120, 1.0, seed, x => 0.04 * x.clamp(30.0, 90.0))
+}
+
 // Points on a line but for a step or one stray point, which segments with few inputs fit best.
 pub fn abrupt(count: Size, seed: Int) -> List<Point> {
   var rng = random.new(seed)
