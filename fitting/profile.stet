@@ -5,6 +5,7 @@
 // The caller's minimum of inputs binds only the best chain. The truth needn't keep to it, so the
 // refits here don't either.
 
+import ../bends { Range }
 import ./model { Chain, Knot, Model }
 import ./refine { hop_gaps, polish }
 import ./scan { Stretch }
@@ -98,10 +99,32 @@ fn Profile.gather_rivals(edit self, index: Int, side: Side) {
   }
 }
 
+// The lowest and highest plausible x for each knot. A knot that's taken to its edge pushes others
+// ahead of it, so those come later, and may start from where it left them.
+pub fn Profile.knot_ranges(self) -> List<Range> {
+  var rivals = @knot_rivals
+  var ranges = @best.knots.map(knot => Range { low: knot.x, high: knot.x })
+
+  // Two knots that share a gap may be left in either order, so the edge so far counts too.
+  var low = F64.infinity(), high = -F64.infinity()
+  for index in 0..ranges.size {
+    high = max(high, @knot_edge(edit rivals, index, :high))
+    ranges[index].high = high
+  }
+
+  for index in reverse 0..ranges.size {
+    low = min(low, @knot_edge(edit rivals, index, :low))
+    ranges[index].low = low
+  }
+
+  ranges
+}
+
 // The lowest or highest plausible x for a knot. There may be implausible ones on the way there.
-pub fn Profile.knot_edge(self, index: Int, side: Side) -> F64 {
+// The last plausible chain joins the rivals.
+fn Profile.knot_edge(self, edit rivals: List<Chain>, index: Int, side: Side) -> F64 {
   xs = @model.inputs.xs
-  var inside = @farthest(index, side), outside: Knot? = none
+  var inside = @farthest(rivals, index, side), outside: Knot? = none
   for split in probes(side, inside.knots[index].split, @end_gap(side)) {
     if outside is not none and side.sign * (split - @horizon(index, side)) > 0 { break }
     probe = @deciding_place(index, side, split)
@@ -114,13 +137,18 @@ pub fn Profile.knot_edge(self, index: Int, side: Side) -> F64 {
     }
   }
 
-  near = inside.knots[index]
-  far = outside else return if side is :low { xs[0] } else { xs[xs.size - 1] }
-  (first, last) = (min(near.split, far.split), max(near.split, far.split))
-  @bisect(@best.knots[index].x, inside, near.x, far.x, (chain, x) => {
-    split = first + xs[first..last].partition_point(input => input < x)
-    @with_knot_held(chain, index, Knot { split, x })
-  })
+  var edge = if side is :low { xs[0] } else { xs[xs.size - 1] }
+  if outside is some(far) {
+    near = inside.knots[index]
+    (first, last) = (min(near.split, far.split), max(near.split, far.split))
+    edge = @bisect(@best.knots[index].x, edit inside, near.x, far.x, (chain, x) => {
+      split = first + xs[first..last].partition_point(input => input < x)
+      @with_knot_held(chain, index, Knot { split, x })
+    })
+  }
+
+  rivals.push(inside)
+  edge
 }
 
 // The lowest or highest plausible slope for a segment.
@@ -135,7 +163,7 @@ pub fn Profile.slope_edge(self, segment: Int, side: Side) -> F64 {
     }
 
     // Few rivals get past the edge so far, and a tiny first step shows that with a single refit.
-    var chain = rival, step = edge_tolerance / 2.0 * (edge - estimate)
+    var chain = copy rival, step = edge_tolerance / 2.0 * (edge - estimate)
     while step != 0.0 {
       refitted = @with_slope_held(chain, segment, edge + step)
       if not @is_plausible(refitted) { break }
@@ -144,7 +172,7 @@ pub fn Profile.slope_edge(self, segment: Int, side: Side) -> F64 {
       step = edge - estimate
     }
 
-    edge = @bisect(estimate, chain, edge, edge + step, (start, slope) => {
+    edge = @bisect(estimate, edit chain, edge, edge + step, (start, slope) => {
       @with_slope_held(start, segment, slope)
     })
   }
@@ -156,7 +184,7 @@ pub fn Profile.slope_edge(self, segment: Int, side: Side) -> F64 {
 fn Profile.bisect(
   self,
   estimate: F64,
-  take chain: Chain,
+  edit chain: Chain,
   plausible: F64,
   implausible: F64,
   refit: fn(Chain, F64) -> Chain,
@@ -210,9 +238,9 @@ fn Profile.places_alone(self, model: Model, knots: [Knot], index: Int) -> List<K
 
 // The rival that has a knot farthest to one side, with that knot moved on to its farthest plausible
 // gap.
-fn Profile.farthest(self, index: Int, side: Side) -> Chain {
+fn Profile.farthest(self, rivals: [Chain], index: Int, side: Side) -> Chain {
   var knots = @best.knots
-  for rival in @knot_rivals {
+  for rival in rivals {
     if side.is_beyond(rival.knots[index].x, knots[index].x) { knots = rival.knots }
   }
 

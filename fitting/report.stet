@@ -77,12 +77,9 @@ pub fn bends(profile: Profile, ends: [Corner]) -> List<Bend> {
 
   x_scale = profile.model.inputs.x_scale
   var found = List<Bend>()
+  scaled = profile.knot_ranges()
   for i, end in ends[1..ends.size - 1] {
-    x_range = Range {
-      low: x_scale.restore(profile.knot_edge(i, :low)),
-      high: x_scale.restore(profile.knot_edge(i, :high)),
-    }
-
+    x_range = Range { low: x_scale.restore(scaled[i].low), high: x_scale.restore(scaled[i].high) }
     is_poorly_located = x_range.low <= ends[0].x or x_range.high >= ends[ends.size - 1].x
     found.push(Bend { x: end.x, y: end.y, x_range, is_poorly_located })
   }

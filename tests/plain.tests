@@ -182,7 +182,12 @@ fn choices(places: [F64], bend_count: Int) -> List<List<Spot>> {
 
 // The bends of each fit that has at most this error, and bends only at different inner inputs.
 // That's far fewer fits than a full search tries, which leaves time for more bends.
-pub fn fits_at_inputs(points: [Point], bend_count: Int, flats: Flats, most: F64) -> List<List<F64>> {
+pub fn fits_at_inputs(
+  points: [Point],
+  bend_count: Int,
+  flats: Flats,
+  most: F64,
+) -> List<List<F64>> {
   xs = distinct_xs(points)
   var placings: List<List<F64>> = [[]]
   for _ in 0..bend_count {

@@ -342,7 +342,25 @@ test "with four or five true bends, ranges leave out no plausible fit that bends
 // Each has an edge between two probes that are several gaps apart, or just short of the last one.
 test "an edge is found among the gaps that the probes pass over" {
   set_time_limit(120s)
-  trial = Trial(samples.faint_ramp(each(43, 73, 74)), Flats {}, 3, 2, 0.5)
+  trial = Trial(samples.faint_ramp(each(43, 68, 73, 74)), Flats {}, 3, 2, 0.5)
   expect trial.found.bends.size == 2
   check_bend_edges(trial)
+}
+
+// Bends are in order, so wherever one is plausible, the next is plausible at least as far along.
+test "a bend's range goes at least as far as its neighbor's could push it" {
+  (points, options) = each(
+    (samples.ragged(12, 318), Options { min_inputs: 2, max_bends: 4 }),
+    (samples.abrupt(60, 795), Options { min_inputs: 2, flat_first: true, max_bends: 4 }),
+    (
+      samples.ragged(24, 980),
+      Options { min_inputs: 4, flat_first: true, flat_last: true, max_bends: 4 },
+    ),
+    (samples.faint_ramp(9), Options { max_bends: 2, penalty: 0.5 }),
+    (samples.faint_ramp(93), Options { max_bends: 2, penalty: 0.5 }),
+  )
+
+  ranges = fit(points, options).bends.map(bend => bend.x_range)
+  expect ranges.size >= 2
+  expect ranges.map(range => range.low).is_sorted() and ranges.map(range => range.high).is_sorted()
 }
