@@ -2,7 +2,9 @@
 
 pub module
 
-import ./fitting/inputs { Inputs }
+part proofs/bends
+
+import ./fitting/inputs { Inputs, is_rising }
 import ./fitting/model { Model }
 import ./fitting/profile { Profile }
 import ./fitting/report
@@ -100,6 +102,7 @@ Problem is Shown {
 // points may be in any order, and may share an x.
 pub fn fit(points: [Point], options: Options = Options {}) -> Fit fails Problem {
   claim if points.any(point => is_bad(point)) { fails }
+  claim if distinct_xs(points).size < options.min_inputs { fails }
   claim if succeeds and options.max_bends is some(most) { result.bends.size <= most }
   claim if succeeds { covers_enough(result.segments, points, options.min_inputs) }
 
@@ -107,8 +110,13 @@ pub fn fit(points: [Point], options: Options = Options {}) -> Fit fails Problem 
   check_points(points)
 
   weighted = points.filter(point => point.weight > 0.0)
+  prove weighted.is_empty() == distinct_xs(points).is_empty()
   if weighted.is_empty() { fail :too_few_inputs }
   inputs = Inputs.new(weighted)
+  prove inputs.given_xs() == distinct_xs(points) by {
+    inputs_are_distinct_xs(inputs.given_xs(), points)
+  }
+
   if inputs.count() < options.min_inputs { fail :too_few_inputs }
 
   model = Model {
@@ -154,6 +162,11 @@ fn check_options(options: Options) fails Problem {
 
 spec fn is_bad(point: Point) -> Bool {
   point.weight < 0.0 or [point.x, point.y, point.weight].any(number => not number.is_finite())
+}
+
+// The inputs: each x that has a point of positive weight, once, from the smallest up.
+spec fn distinct_xs(points: [Point]) -> [F64] {
+  points.filter(point => point.weight > 0.0).map(point => point.x).sorted().deduped()
 }
 
 fn check_points(points: [Point]) fails Problem {

@@ -8,7 +8,6 @@ import ./scale { Scale }
 const resolution = 1e-10
 
 pub type Inputs {
-  // Strictly rising.
   pub readonly xs: List<F64>,
   pub readonly point_count: Size,
   // An error this small is only rounding, so no fit counts as better than one that reaches it.
@@ -18,10 +17,32 @@ pub type Inputs {
   pub readonly weight_scale: Scale,
   // A segment tree. Input i is at xs.size + i, and node n merges nodes 2n and 2n + 1.
   tree: List<Line>,
+} where 1 <= xs.size <= point_count <= 1 << 48 and tree.size == 2 * xs.size
+  claim is_rising(@xs) and is_rising(@given_xs())
+  claim every x in @given_xs() { x.is_finite() }
+
+pub spec fn is_rising(xs: [F64]) -> Bool {
+  (every x in xs { x == x }) and every i in 0..xs.size {
+    every j in i + 1..xs.size { xs[i] < xs[j] }
+  }
 }
 
+// The inputs in the caller's units.
+pub spec fn Inputs.given_xs(self) -> [F64] { @xs.map(x => @x_scale.restore(x)) }
+
 pub fn Inputs.new(take points: List<Point>) -> Inputs {
-  require not points.is_empty(), points.all(point => point.weight > 0.0)
+  require not points.is_empty(), points.all(point => point.weight > 0.0 and point.x.is_finite())
+  require points.all(point => point.y.is_finite())
+
+  claim if fails { fails Problem.too_extreme }
+  claim if succeeds { result.point_count == (old points).size }
+  claim if succeeds {
+    every point in old points { result.given_xs().has(point.x) }
+  }
+
+  claim if succeeds {
+    every x in result.given_xs() { (old points).any(point => point.x == x) }
+  }
 
   // Ties are sorted too, so that even the rounding doesn't depend on the caller's order.
   points.sort_by(point => (point.x, point.y, point.weight))
@@ -31,21 +52,48 @@ pub fn Inputs.new(take points: List<Point>) -> Inputs {
   weight_scale = Scale.around(0.0, points.map(point => point.weight))
 
   var xs = List<F64>(), leaves = List<Line>(), rounding_error = 0.0
-  for repeats in points.chunks_by(point => point.x) {
-    x = x_scale.apply(repeats[0].x)
-    if x_scale.restore(x) != repeats[0].x { fail Problem.too_extreme }  // It underflowed.
-    var leaf = Line {}
-    for point in repeats {
-      weight = weight_scale.apply(point.weight)
-      leaf = leaf.merged(Line.of_point(x, y_scale.apply(point.y), weight))
-      last_digit = y_scale.apply_distance(point.y * F64.epsilon())
-      rounding_error += weight * last_digit * last_digit
+  for at, point in points {
+    invariant leaves.size == xs.size and min(at, 1) <= xs.size <= at
+    invariant is_rising(xs)
+    invariant every i in 0..xs.size {
+      every j in i + 1..xs.size { x_scale.restore(xs[i]) < x_scale.restore(xs[j]) }
     }
 
-    xs.push(x)
-    leaves.push(leaf)
+    invariant at == 0 or x_scale.restore(xs[xs.size - 1]) == points[at - 1].x
+    invariant every k in 0..at {
+      any x in xs { x_scale.restore(x) == points[k].x }
+    }
+
+    invariant every x in xs {
+      any k in 0..at { x_scale.restore(x) == points[k].x }
+    }
+
+    if at == 0 or point.x != points[at - 1].x {
+      x = x_scale.apply(point.x)
+      if x_scale.restore(x) != point.x { fail Problem.too_extreme }  // It underflowed.
+      prove at == 0 or points[at - 1].x < point.x
+      prove x == x by { scale.restoring_keeps_order(x_scale, x, x) }
+      prove every earlier in xs { x_scale.restore(earlier) < x_scale.restore(x) }
+      prove every earlier in xs { earlier < x } by {
+        scale.restoring_keeps_order(x_scale, x, earlier)
+      }
+
+      xs.push(x)
+      leaves.push(Line {})
+    }
+
+    last = xs.size - 1
+    weight = weight_scale.apply(point.weight)
+    leaves[last] = leaves[last].merged(Line.of_point(xs[last], y_scale.apply(point.y), weight))
+    last_digit = y_scale.apply_distance(point.y * F64.epsilon())
+    rounding_error += weight * last_digit * last_digit
   }
 
+  prove every point in old points {
+    any k in 0..points.size { identical(points[k], point) }
+  }
+
+  prove every point in points { (old points).any(given => identical(given, point)) }
   tree = merge_upward(leaves)
   total_error = tree[1].with_slope(0.0).error
   Inputs {
@@ -64,6 +112,8 @@ pub fn Inputs.new(take points: List<Point>) -> Inputs {
 }
 
 fn merge_upward(leaves: [Line]) -> List<Line> {
+  claim result.size == 2 * leaves.size
+
   var tree = List.filled(leaves.size, Line {})
   tree.extend(leaves)
   for node in reverse 1..leaves.size { tree[node] = tree[2 * node].merged(tree[2 * node + 1]) }
