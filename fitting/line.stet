@@ -80,6 +80,8 @@ pub fn Line.crossing(self, other: Line, near: F64) -> F64 {
 // The x from low to high at which it costs least to join two lines. That's where they cross, or
 // else at an end, since the cost has no other local minimum (Hudson, 1966).
 pub fn Line.best_join(self, other: Line, low: F64, high: F64) -> F64 {
+  claim if low <= high { low <= result <= high }
+
   crossing = @crossing(other, low)
   if low <= crossing <= high { return crossing }
   if @error_joined(other, low) <= @error_joined(other, high) { low } else { high }

@@ -12,6 +12,10 @@ pub data Knot {
   is_loose: Bool = false,
 }
 
+pub spec fn Knot.is_in_gap(self, xs: [F64]) -> Bool {
+  1 <= @split < xs.size and xs[@split - 1] <= @x <= xs[@split]
+}
+
 // What the segment on one side of this knot asks of the segment on the other.
 pub fn Knot.anchor(self, line: Line) -> Line {
   if @is_loose { Line { error: line.error } } else { line.anchor_at(@x) }
@@ -40,6 +44,18 @@ pub data Model {
   hold: Hold = :nothing,
 }
 
+// Whether each knot is in its gap, and each segment has the minimum of inputs. The search and the
+// refits only ever make such chains.
+pub spec fn Model.allows(self, knots: [Knot]) -> Bool {
+  @min_inputs <= @inputs.xs.size
+    and (every knot in knots { @allows_place(knot) })
+    and every i in 1..knots.size { knots[i].split - knots[i - 1].split >= @min_inputs }
+}
+
+pub spec fn Model.allows_place(self, knot: Knot) -> Bool {
+  knot.is_in_gap(@inputs.xs) and @min_inputs <= knot.split <= @inputs.xs.size - @min_inputs
+}
+
 pub fn Model.holds_knot(self, index: Int) -> Bool { @hold == :knot(index) }
 
 // Whether a knot has to stay in its gap.
@@ -58,8 +74,19 @@ pub fn Model.splits_within(self, from: Int, to: Int) -> (Int, Int) {
   (max(from + @min_inputs, 1), min(to - @min_inputs, @inputs.count() - 1))
 }
 
+// The place in a gap that's nearest to x. For a NaN, as where two equal lines cross, it's the
+// start.
+pub fn Model.knot_near(self, split: Int, x: F64) -> Knot {
+  proved require 1 <= split < @inputs.xs.size
+  claim result.split == split and result.is_in_gap(@inputs.xs)
+
+  Knot { split, x: x.max_ignoring_nan(@inputs.xs[split - 1]).min_ignoring_nan(@inputs.xs[split]) }
+}
+
 pub fn Model.middle_of_gap(self, split: Int) -> Knot {
-  Knot { split, x: (@inputs.xs[split - 1] + @inputs.xs[split]) / 2.0 }
+  proved require 1 <= split < @inputs.xs.size
+
+  @knot_near(split, (@inputs.xs[split - 1] + @inputs.xs[split]) / 2.0)
 }
 
 // The inputs that belong to a segment, as from..to.
@@ -77,6 +104,8 @@ pub fn Model.line(self, knots: [Knot], segment: Int, anchors: Line) -> Line {
 
 // For each segment, the anchor that stands for all the segments on its left.
 pub fn Model.left_anchors(self, knots: [Knot]) -> List<Line> {
+  claim result.size == knots.size + 1
+
   var anchors = List.filled(knots.size + 1, Line {})
   for i, knot in knots { anchors[i + 1] = knot.anchor(@line(knots, i, anchors[i])) }
 
@@ -85,6 +114,8 @@ pub fn Model.left_anchors(self, knots: [Knot]) -> List<Line> {
 
 // For each segment, the anchor that stands for all the segments on its right.
 pub fn Model.right_anchors(self, knots: [Knot]) -> List<Line> {
+  claim result.size == knots.size + 1
+
   var anchors = List.filled(knots.size + 1, Line {})
   for i, knot in reverse knots {
     anchors[i] = knot.anchor(@line(knots, i + 1, anchors[i + 1]))
@@ -95,12 +126,16 @@ pub fn Model.right_anchors(self, knots: [Knot]) -> List<Line> {
 
 // Each segment's line in the best connected fit.
 pub fn Model.lines(self, knots: [Knot]) -> List<Line> {
+  claim result.size == knots.size + 1
+
   left = @left_anchors(knots)
   right = @right_anchors(knots)
   List.filled_by(knots.size + 1, i => @line(knots, i, left[i].merged(right[i])))
 }
 
 pub fn Model.chain(self, take knots: List<Knot>) -> Chain {
+  claim identical(result.knots, old knots)
+
   error = @line(knots, knots.size, @left_anchors(knots)[knots.size]).error
   Chain { knots, error }
 }

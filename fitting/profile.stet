@@ -39,6 +39,9 @@ fn Side.is_beyond(self, value: F64, other: F64) -> Bool {
   if self is :low { value < other } else { value > other }
 }
 
+// What a range is for: the x of a knot, or the slope of a segment.
+type Target = knot(Int) | slope(Int)
+
 pub type Profile {
   // Its minimum of inputs is the one for knots.
   pub readonly model: Model,
@@ -49,8 +52,30 @@ pub type Profile {
   knot_rivals: List<Chain>,
   slope_rivals: List<Chain>,
 }
+  claim @model.min_inputs == min_inputs_for_knots and is_rival(for_slopes(@model), @best, @best)
+  claim every rival in @knot_rivals { is_rival(@model, rival, @best) }
+  claim every rival in @slope_rivals { is_rival(for_slopes(@model), rival, @best) }
+
+spec fn is_rival(model: Model, chain: Chain, best: Chain) -> Bool {
+  chain.knots.size == best.knots.size and model.allows(chain.knots)
+}
+
+// Whether a refit for the target may start from the chain.
+spec fn Profile.suits(self, target: Target, chain: Chain) -> Bool {
+  match target {
+    :knot(index) => 0 <= index < @best.knots.size and is_rival(@model, chain, @best)
+    :slope(segment) =>
+      0 <= segment <= @best.knots.size and is_rival(for_slopes(@model), chain, @best)
+  }
+}
+
+fn for_slopes(model: Model) -> Model { Model { ..model, min_inputs: min_inputs_for_slopes } }
 
 pub fn Profile.new(model: Model, take best: Chain, confidence: F64) -> Profile {
+  proved require model.min_inputs >= min_inputs_for_slopes and model.allows(best.knots)
+  claim identical(result.best, old best)
+    and identical(result.model, Model { ..model, min_inputs: 0 })
+
   t = student.critical_value(confidence, model.degrees_of_freedom(best.knots.size))
   var profile = Profile {
     model: Model { ..model, min_inputs: min_inputs_for_knots },
@@ -67,8 +92,6 @@ pub fn Profile.new(model: Model, take best: Chain, confidence: F64) -> Profile {
   profile
 }
 
-fn Profile.slope_model(self) -> Model { Model { ..@model, min_inputs: min_inputs_for_slopes } }
-
 fn Profile.is_plausible(self, chain: Chain) -> Bool { chain.error <= @error_limit }
 
 // The farthest split at which a knot is tried once it has become implausible. That's past the knots
@@ -79,6 +102,9 @@ fn Profile.horizon(self, index: Int, side: Side) -> Int {
 
 // Walks a knot to one side, and keeps the plausible chains on the way.
 fn Profile.gather_rivals(edit self, index: Int, side: Side) {
+  proved require 0 <= index < @best.knots.size
+  claim identical(@best, old @best) and identical(@model, old @model)
+
   var splits = probes(side, @best.knots[index].split, @horizon(index, side))
 
   // It may do as well by taking over its neighbor's bend, however badly it does on the way there.
@@ -91,10 +117,10 @@ fn Profile.gather_rivals(edit self, index: Int, side: Side) {
     inside = rival
     @knot_rivals.push(rival)
 
-    has_room = split >= (index + 1) * min_inputs_for_slopes
+    is_roomy = split >= (index + 1) * min_inputs_for_slopes
       and @model.inputs.count() - split >= (@best.knots.size - index) * min_inputs_for_slopes
-    if not has_room { continue }
-    spaced = with_knot_in_gap(@slope_model(), @best, index, split)
+    if not is_roomy { continue }
+    spaced = with_knot_in_gap(for_slopes(@model), @best, index, split)
     if @is_plausible(spaced) { @slope_rivals.push(spaced) }
   }
 }
@@ -102,6 +128,8 @@ fn Profile.gather_rivals(edit self, index: Int, side: Side) {
 // The lowest and highest plausible x for each knot. A knot that's taken to its edge pushes others
 // ahead of it, so those come later, and may start from where it left them.
 pub fn Profile.knot_ranges(self) -> List<Range> {
+  claim result.size == @best.knots.size
+
   var rivals = @knot_rivals
   var ranges = @best.knots.map(knot => Range { low: knot.x, high: knot.x })
 
@@ -123,14 +151,19 @@ pub fn Profile.knot_ranges(self) -> List<Range> {
 // The lowest or highest plausible x for a knot. There may be implausible ones on the way there.
 // The last plausible chain joins the rivals.
 fn Profile.knot_edge(self, edit rivals: List<Chain>, index: Int, side: Side) -> F64 {
+  proved require 0 <= index < @best.knots.size
+  proved require every rival in rivals { is_rival(@model, rival, @best) }
+  claim every rival in rivals { is_rival(@model, rival, @best) }
+
   xs = @model.inputs.xs
-  var inside = @farthest(rivals, index, side), outside: Knot? = none
-  for split in probes(side, inside.knots[index].split, @end_gap(side)) {
+  var inside = @farthest(rivals, index, side), near = inside.knots[index], outside: Knot? = none
+  for split in probes(side, near.split, @end_gap(side)) {
     if outside is not none and side.sign * (split - @horizon(index, side)) > 0 { break }
     probe = @deciding_place(index, side, split)
     chain = @with_knot_held(inside, index, probe)
     if @is_plausible(chain) {
       inside = chain
+      near = probe
       outside = none
     } else if outside is none {
       outside = probe
@@ -139,12 +172,7 @@ fn Profile.knot_edge(self, edit rivals: List<Chain>, index: Int, side: Side) -> 
 
   var edge = if side is :low { xs[0] } else { xs[xs.size - 1] }
   if outside is some(far) {
-    near = inside.knots[index]
-    (first, last) = (min(near.split, far.split), max(near.split, far.split))
-    edge = @bisect(@best.knots[index].x, edit inside, near.x, far.x, (chain, x) => {
-      split = first + xs[first..last].partition_point(input => input < x)
-      @with_knot_held(chain, index, Knot { split, x })
-    })
+    edge = @bisect(:knot(index), @best.knots[index].x, edit inside, near.x, far.x)
   }
 
   rivals.push(inside)
@@ -153,6 +181,8 @@ fn Profile.knot_edge(self, edit rivals: List<Chain>, index: Int, side: Side) -> 
 
 // The lowest or highest plausible slope for a segment.
 pub fn Profile.slope_edge(self, segment: Int, side: Side) -> F64 {
+  proved require 0 <= segment <= @best.knots.size
+
   estimate = @model.lines(@best.knots)[segment].slope
   if @model.fixed_slope(segment, @best.knots.size) is not none { return estimate }
 
@@ -165,16 +195,14 @@ pub fn Profile.slope_edge(self, segment: Int, side: Side) -> F64 {
     // Few rivals get past the edge so far, and a tiny first step shows that with a single refit.
     var chain = copy rival, step = edge_tolerance / 2.0 * (edge - estimate)
     while step != 0.0 {
-      refitted = @with_slope_held(chain, segment, edge + step)
+      refitted = @refitted_at(:slope(segment), chain, edge + step)
       if not @is_plausible(refitted) { break }
       chain = refitted
       edge += step
       step = edge - estimate
     }
 
-    edge = @bisect(estimate, edit chain, edge, edge + step, (start, slope) => {
-      @with_slope_held(start, segment, slope)
-    })
+    edge = @bisect(:slope(segment), estimate, edit chain, edge, edge + step)
   }
 
   edge
@@ -183,17 +211,20 @@ pub fn Profile.slope_edge(self, segment: Int, side: Side) -> F64 {
 // Narrows the step from a plausible value to one that isn't, and returns its plausible end.
 fn Profile.bisect(
   self,
+  target: Target,
   estimate: F64,
   edit chain: Chain,
   plausible: F64,
   implausible: F64,
-  refit: fn(Chain, F64) -> Chain,
 ) -> F64 {
+  proved require @suits(target, chain)
+  claim @suits(target, chain)
+
   var inside = plausible, outside = implausible
   while (outside - inside).abs() > edge_tolerance * (outside - estimate).abs() {
     middle = (inside + outside) / 2.0
     if middle == inside or middle == outside { break }
-    refitted = refit(chain, middle)
+    refitted = @refitted_at(target, chain, middle)
     if @is_plausible(refitted) {
       inside = middle
       chain = refitted
@@ -228,6 +259,9 @@ fn Profile.deciding_place(self, index: Int, side: Side, split: Int) -> Knot {
 // The best place in each gap where a knot is plausible without moving any other, from left to
 // right.
 fn Profile.places_alone(self, model: Model, knots: [Knot], index: Int) -> List<Knot> {
+  proved require model.allows(knots) and 0 <= index < knots.size
+  claim every place in result { model.allows(knots.with_item_at(index, place)) }
+
   left_anchor = model.left_anchors(knots)[index]
   right_anchor = model.right_anchors(knots)[index + 1]
   stretch = Stretch.around(model, knots, index, left_anchor, right_anchor)
@@ -239,6 +273,10 @@ fn Profile.places_alone(self, model: Model, knots: [Knot], index: Int) -> List<K
 // The rival that has a knot farthest to one side, with that knot moved on to its farthest plausible
 // gap.
 fn Profile.farthest(self, rivals: [Chain], index: Int, side: Side) -> Chain {
+  proved require 0 <= index < @best.knots.size
+  proved require every rival in rivals { is_rival(@model, rival, @best) }
+  claim is_rival(@model, result, @best)
+
   var knots = @best.knots
   for rival in rivals {
     if side.is_beyond(rival.knots[index].x, knots[index].x) { knots = rival.knots }
@@ -260,6 +298,9 @@ fn Profile.tilt(self, knots: [Knot], segment: Int, side: Side) -> F64? {
 
 // The few plausible chains that let a segment tilt most, in that order.
 fn Profile.most_tilted(self, segment: Int, side: Side) -> List<Chain> {
+  proved require 0 <= segment <= @best.knots.size
+  claim every rival in result { is_rival(for_slopes(@model), rival, @best) }
+
   var rivals = @slope_rivals + [@tilted_alone(segment, side)]
   rivals.sort_by(rival => {
     slope = @tilt(rival.knots, segment, side) else return F64.infinity()
@@ -274,10 +315,13 @@ fn Profile.most_tilted(self, segment: Int, side: Side) -> List<Chain> {
 // The best chain, with one end of a segment moved to the plausible gap that lets it tilt most. This
 // tries the gaps that the probes pass over.
 fn Profile.tilted_alone(self, segment: Int, side: Side) -> Chain {
+  proved require 0 <= segment <= @best.knots.size
+  claim is_rival(for_slopes(@model), result, @best)
+
   var found = @best.knots, slope = @model.lines(@best.knots)[segment].slope
   for index in max(0, segment - 1)..min(segment + 1, @best.knots.size) {
     var knots = @best.knots
-    for place in @places_alone(@slope_model(), @best.knots, index) {
+    for place in @places_alone(for_slopes(@model), @best.knots, index) {
       knots[index] = place
       if @tilt(knots, segment, side) is some(tilted) and side.is_beyond(tilted, slope) {
         found = knots
@@ -290,17 +334,35 @@ fn Profile.tilted_alone(self, segment: Int, side: Side) -> Chain {
 }
 
 fn Profile.with_knot_held(self, chain: Chain, index: Int, place: Knot) -> Chain {
+  proved require @suits(:knot(index), chain) and place.is_in_gap(@model.inputs.xs)
+  claim is_rival(@model, result, @best)
+
   knots = with_knot_at(@model, chain.knots, index, place)
   @refit(Model { ..@model, hold: :knot(index) }, knots, index)
 }
 
-fn Profile.with_slope_held(self, chain: Chain, segment: Int, slope: F64) -> Chain {
-  @refit(Model { ..@slope_model(), hold: :slope(segment, slope) }, chain.knots, segment)
+fn Profile.refitted_at(self, target: Target, chain: Chain, value: F64) -> Chain {
+  proved require @suits(target, chain)
+  claim @suits(target, result)
+
+  match target {
+    :knot(index) => {
+      xs = @model.inputs.xs
+      split = 1 + xs[1..xs.size - 1].partition_point(x => x < value)
+      @with_knot_held(chain, index, @model.knot_near(split, value))
+    }
+    :slope(segment) => {
+      @refit(Model { ..for_slopes(@model), hold: :slope(segment, value) }, chain.knots, segment)
+    }
+  }
 }
 
 // Refits what isn't held. Before it settles for an implausible chain, it tries harder with the
 // knots that are near the given one.
 fn Profile.refit(self, held: Model, take knots: List<Knot>, index: Int) -> Chain {
+  proved require held.allows(knots) and 0 <= index <= knots.size
+  claim held.allows(result.knots) and result.knots.size == (old knots).size
+
   chain = polish(held, held.chain(knots))
   if @is_plausible(chain) { return chain }
   hop_gaps(held, chain, max(0, index - near_knots), min(index + near_knots + 1, chain.knots.size))
@@ -309,6 +371,10 @@ fn Profile.refit(self, held: Model, take knots: List<Knot>, index: Int) -> Chain
 // Splits from start to end, or none if start is beyond it. They're at every gap at first, and then
 // ever sparser.
 fn probes(side: Side, start: Int, end: Int) -> List<Int> {
+  claim every split in result {
+    if side is :low { end <= split <= start } else { start <= split <= end }
+  }
+
   room = side.sign * (end - start)
   var splits = List<Int>(), distance = 0
   while distance < room {
@@ -320,9 +386,20 @@ fn probes(side: Side, start: Int, end: Int) -> List<Int> {
   splits
 }
 
+// Whether one of `count` knots can be in a gap, with room for the others on each side of it.
+spec fn has_room(model: Model, count: Int, index: Int, split: Int) -> Bool {
+  0 <= index < count
+    and 1 <= split < model.inputs.xs.size
+    and (index + 1) * model.min_inputs <= split
+    and (count - index) * model.min_inputs <= model.inputs.xs.size - split
+}
+
 // Refits a chain with a knot anywhere in one gap. The others settle first, or the knot would go to
 // the side of the gap that suits where they were.
 fn with_knot_in_gap(model: Model, chain: Chain, index: Int, split: Int) -> Chain {
+  proved require model.allows(chain.knots) and has_room(model, chain.knots.size, index, split)
+  claim is_rival(model, result, chain)
+
   moved = model.chain(with_knot_at(model, chain.knots, index, model.middle_of_gap(split)))
   settled = polish(Model { ..model, hold: :knot(index) }, moved)
   polish(Model { ..model, hold: :gap(index) }, settled)
@@ -331,14 +408,35 @@ fn with_knot_in_gap(model: Model, chain: Chain, index: Int, split: Int) -> Chain
 // Puts a knot in a place, and pushes aside any that are in its way. They go to the far side of
 // their gaps, which keeps them in order if they share one with it.
 fn with_knot_at(model: Model, take knots: List<Knot>, index: Int, place: Knot) -> List<Knot> {
+  proved require model.allows(knots) and has_room(model, knots.size, index, place.split)
+  proved require place.is_in_gap(model.inputs.xs)
+  claim model.allows(result) and result.size == (old knots).size
+
   xs = model.inputs.xs
+  spec before = knots
   knots[index] = place
   for i in reverse 0..index {
+    invariant knots.size == before.size and knots[index].split == place.split
+    invariant every k in 0..knots.size {
+      if k < i or k > index { identical(knots[k], before[k]) }
+    }
+
+    invariant knots[i].split >= (i + 1) * model.min_inputs or knots[i].split == before[i].split
+    invariant every k in i..=index { model.allows_place(knots[k]) }
+    invariant every k in i + 1..=index { knots[k].split - knots[k - 1].split >= model.min_inputs }
+
     split = knots[i + 1].split - model.min_inputs
     if knots[i].split >= split { knots[i] = Knot { split, x: xs[split - 1] } }
   }
 
   for i in index + 1..knots.size {
+    invariant knots.size == before.size
+    invariant every k in i..knots.size { identical(knots[k], before[k]) }
+    invariant xs.size - knots[i - 1].split >= (knots.size - i + 1) * model.min_inputs
+      or knots[i - 1].split == before[i - 1].split
+    invariant every k in 0..i { model.allows_place(knots[k]) }
+    invariant every k in 1..i { knots[k].split - knots[k - 1].split >= model.min_inputs }
+
     split = knots[i - 1].split + model.min_inputs
     if knots[i].split <= split { knots[i] = Knot { split, x: xs[split] } }
   }

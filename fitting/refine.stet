@@ -16,6 +16,9 @@ const max_rounds = 100
 
 // Refines a chain as far as we can. Each round scans all of the data once for each knot.
 pub fn refine(model: Model, take start: Chain) -> Chain {
+  proved require model.min_inputs >= 1 and model.allows(start.knots)
+  claim model.allows(result.knots) and result.knots.size == (old start).knots.size
+
   until_settled(polish(model, start), (edit chain) => {
     for i in 0..chain.knots.size {
       // Two knots may straddle one true bend, so the others settle before this one goes back in.
@@ -28,6 +31,9 @@ pub fn refine(model: Model, take start: Chain) -> Chain {
 
 // Refines a chain only by moves whose cost hardly grows with the data.
 pub fn polish(model: Model, take start: Chain) -> Chain {
+  proved require model.allows(start.knots)
+  claim model.allows(result.knots) and result.knots.size == (old start).knots.size
+
   until_settled(start, (edit chain) => {
     shift_together(model, edit chain)
     chain.keep_better(slide_each(model, chain.knots))
@@ -39,6 +45,9 @@ pub fn polish(model: Model, take start: Chain) -> Chain {
 // error often has a ridge at an input, which `polish` can't cross if that only pays once the others
 // have moved too.
 pub fn hop_gaps(model: Model, take start: Chain, from: Int, to: Int) -> Chain {
+  proved require model.allows(start.knots) and 0 <= from and to <= start.knots.size
+  claim model.allows(result.knots) and result.knots.size == (old start).knots.size
+
   until_settled(start, (edit chain) => {
     for i in from..to {
       if model.holds_gap(i) { continue }
@@ -66,6 +75,9 @@ fn until_settled(take chain: Chain, round: fn(edit Chain)) -> Chain {
 // Tries the knots a stride to the left or right in every combination, with ever shorter strides.
 // So knots that are packed as close as they may be can still move as a group.
 fn shift_together(model: Model, edit chain: Chain) {
+  proved require model.allows(chain.knots)
+  claim model.allows(chain.knots) and chain.knots.size == (old chain).knots.size
+
   if chain.knots.is_empty() { return }
 
   var stride = model.inputs.count() / (2 * chain.knots.size)
@@ -78,6 +90,10 @@ fn shift_together(model: Model, edit chain: Chain) {
 
 // The knot, and the same share of the way across the gaps that are a stride away.
 fn shifts(model: Model, chain: Chain, index: Int, stride: Int) -> List<Knot> {
+  proved require 0 <= index < chain.knots.size and model.allows_place(chain.knots[index])
+  claim result.size > 0 and result[0].split == chain.knots[index].split
+  claim every knot in result { model.allows_place(knot) }
+
   knot = chain.knots[index]
   if model.holds_gap(index) { return [knot] }
 
@@ -87,8 +103,7 @@ fn shifts(model: Model, chain: Chain, index: Int, stride: Int) -> List<Knot> {
   var knots: List<Knot> = [knot]
   for split in [knot.split - stride, knot.split + stride] {
     if first <= split <= last {
-      x = xs[split - 1] + share * (xs[split] - xs[split - 1])
-      knots.push(Knot { split, x: min(x, xs[split]) })  // Rounding could carry x past the gap.
+      knots.push(model.knot_near(split, xs[split - 1] + share * (xs[split] - xs[split - 1])))
     }
   }
 
@@ -97,9 +112,14 @@ fn shifts(model: Model, chain: Chain, index: Int, stride: Int) -> List<Knot> {
 
 // Moves each knot in turn to the best place near it.
 fn slide_each(model: Model, take knots: List<Knot>) -> Chain {
+  proved require model.allows(knots)
+  claim model.allows(result.knots) and result.knots.size == (old knots).size
+
   right_anchors = model.right_anchors(knots)
   var left_anchor = Line {}
   for i in 0..knots.size {
+    invariant model.allows(knots) and knots.size == (old knots).size
+
     if not model.holds_knot(i) {
       stretch = Stretch.around(model, knots, i, left_anchor, right_anchors[i + 1])
       (first, last) = model.splits_within(stretch.from, stretch.to)
@@ -120,17 +140,24 @@ fn slide_each(model: Model, take knots: List<Knot>) -> Chain {
 // gets there at once: it fits the segments apart, and moves each knot to where its two lines cross.
 // A knot that would leave its gap is pinned at the edge, and the rest are fitted again.
 fn move_to_crossings(model: Model, start: [Knot]) -> Chain {
-  xs = model.inputs.xs
+  proved require model.allows(start)
+  claim model.allows(result.knots) and result.knots.size == start.size
+
   var knots = List.filled_by(start.size, i => {
-    if model.holds_knot(i) { start[i] } else { loose_within_gap(xs, start[i].split, start[i].x) }
+    if model.holds_knot(i) { start[i] } else { loose_within_gap(model, start[i].split, start[i].x) }
   })
 
   for _ in 0..start.size {
+    invariant are_in_same_gaps(model, knots, start)
+
     lines = model.lines(knots)
     loose_count = knots.count(knot => knot.is_loose)
-    for i, edit knot in knots {
+    for i in 0..knots.size {
+      invariant are_in_same_gaps(model, knots, start)
+
+      knot = knots[i]
       if knot.is_loose {
-        knot = loose_within_gap(xs, knot.split, lines[i].crossing(lines[i + 1], knot.x))
+        knots[i] = loose_within_gap(model, knot.split, lines[i].crossing(lines[i + 1], knot.x))
       }
     }
 
@@ -140,6 +167,15 @@ fn move_to_crossings(model: Model, start: [Knot]) -> Chain {
   model.chain(knots.map(knot => Knot { ..knot, is_loose: false }))
 }
 
-fn loose_within_gap(xs: [F64], split: Int, x: F64) -> Knot {
-  Knot { split, x: x.clamp(xs[split - 1], xs[split]), is_loose: xs[split - 1] < x < xs[split] }
+spec fn are_in_same_gaps(model: Model, knots: [Knot], others: [Knot]) -> Bool {
+  knots.size == others.size and every i, knot in knots {
+    knot.split == others[i].split and knot.is_in_gap(model.inputs.xs)
+  }
+}
+
+fn loose_within_gap(model: Model, split: Int, x: F64) -> Knot {
+  proved require 1 <= split < model.inputs.xs.size
+
+  xs = model.inputs.xs
+  Knot { ..model.knot_near(split, x), is_loose: xs[split - 1] < x < xs[split] }
 }

@@ -34,6 +34,7 @@ fn corner(inputs: Inputs, line: Line, x: F64) -> Corner {
 }
 
 pub fn segments(profile: Profile, ends: [Corner]) -> List<Segment> {
+  proved require ends.size == profile.best.knots.size + 2
   claim if succeeds { result.size == profile.best.knots.size + 1 }
   claim if succeeds {
     every i, segment in result {

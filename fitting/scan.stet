@@ -37,6 +37,11 @@ pub fn Stretch.around(
 
 // The best place in each gap, for the splits first..=last. It takes constant time for each.
 pub fn Stretch.placements(self, inputs: Inputs, first: Int, last: Int) -> List<Placement> {
+  proved require first >= 1 and last < inputs.xs.size
+  claim every place in result {
+    first <= place.knot.split <= last and place.knot.is_in_gap(inputs.xs)
+  }
+
   if last < first { return [] }
 
   var rights = List.filled(last - first + 1, inputs.line(last, @to).merged(@right_anchor))
@@ -56,10 +61,23 @@ pub fn Stretch.placements(self, inputs: Inputs, first: Int, last: Int) -> List<P
 
 // Adds a knot where it helps most. Returns none if no segment has enough inputs to be divided.
 pub fn add_knot(model: Model, take knots: List<Knot>) -> Chain? {
+  proved require model.min_inputs >= 1 and model.allows(knots)
+  claim if result is some(chain) {
+    model.allows(chain.knots) and chain.knots.size == (old knots).size + 1
+  }
+
   left_anchors = model.left_anchors(knots)
   right_anchors = model.right_anchors(knots)
-  var finalists = List<Placement>()
-  for segment in 0..=knots.size {
+  var finalists = List<(Int, Placement)>()
+  for segment in 0..knots.size + 1 {
+    invariant every (at, place) in finalists {
+      0 <= at <= knots.size
+        and place.knot.is_in_gap(model.inputs.xs)
+        and model.span(knots, at).0 + model.min_inputs
+          <= place.knot.split
+          <= model.span(knots, at).1 - model.min_inputs
+    }
+
     (from, to) = model.span(knots, segment)
     stretch = Stretch {
       from,
@@ -71,10 +89,12 @@ pub fn add_knot(model: Model, take knots: List<Knot>) -> Chain? {
     }
 
     placements = stretch.placements(model.inputs, from + model.min_inputs, to - model.min_inputs)
-    if placements.min_by(placement => placement.error) is some(best) { finalists.push(best) }
+    if placements.min_by(placement => placement.error) is some(best) {
+      finalists.push((segment, best))
+    }
   }
 
-  winner = try finalists.min_by(placement => placement.error)
-  knots.insert(knots.partition_point(knot => knot.split < winner.knot.split), winner.knot)
+  (segment, winner) = try finalists.min_by(((_, placement)) => placement.error)
+  knots.insert(segment, winner.knot)
   model.chain(knots)
 }

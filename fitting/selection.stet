@@ -4,9 +4,16 @@ import ./model { Chain, Model }
 import ./refine { polish, refine }
 import ./search
 
+// Whether chain i has i knots, which the model allows.
+pub spec fn are_contenders(model: Model, chains: [Chain]) -> Bool {
+  every count, chain in chains { chain.knots.size == count and model.allows(chain.knots) }
+}
+
 // The best chain found for each number of knots from 0 up. It stops when there's no room for more,
 // or `lookahead` counts in a row have failed to beat the best score.
 pub fn contenders(model: Model, penalty: F64, max_knots: Int?, lookahead: Int) -> List<Chain> {
+  proved require model.min_inputs >= 1 and model.has_room_for(0)
+  claim result.size >= 1 and are_contenders(model, result) and model.has_room_for(result.size - 1)
   claim if max_knots is some(most) and most >= 0 { result.size <= most + 1 }
 
   var chains: List<Chain> = [model.chain([])]
@@ -27,10 +34,13 @@ pub fn contenders(model: Model, penalty: F64, max_knots: Int?, lookahead: Int) -
 // A knot would look useful if the search had merely done badly without it. So this tries dropping
 // each knot of the longest chain, and goes on downward for as long as that finds better chains.
 fn improve_shorter(model: Model, edit chains: [Chain]) {
+  proved require model.min_inputs >= 1 and are_contenders(model, chains)
+  claim are_contenders(model, chains)
+
   for count in reverse 2..chains.size - 1 {
     longer = chains[count + 1]
     shorter = List.filled_by(count + 1, i => polish(model, model.chain(longer.knots_without(i))))
-    best = shorter.min_by(chain => chain.error) else panic("there's a knot to drop")
+    best = shorter.min_by(chain => chain.error) else never
     if not (best.error < chains[count].error) { return }
     chains[count] = refine(model, best)
   }
