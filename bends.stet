@@ -5,9 +5,10 @@ pub module
 part proofs/bends
 
 import ./fitting/inputs { Inputs, is_rising }
-import ./fitting/model { Model }
+import ./fitting/model { Knot, Model }
 import ./fitting/profile { Profile }
 import ./fitting/report
+import ./fitting/scale
 import ./fitting/selection
 
 // One observation. Weights are relative precisions: a point of weight 4 is taken to be half as
@@ -61,6 +62,7 @@ pub type Fit {
   pub readonly noise: F64,
 }
   claim @segments.size == @bends.size + 1 and @bends.size < @scores.size
+  claim every segment in @segments { segment.start.x < segment.end.x }
   // Neighboring segments meet, at their bend.
   claim every i, bend in @bends {
     @segments[i].end == @segments[i + 1].start
@@ -104,7 +106,10 @@ pub fn fit(points: [Point], options: Options = Options {}) -> Fit fails Problem 
   claim if points.any(point => is_bad(point)) { fails }
   claim if distinct_xs(points).size < options.min_inputs { fails }
   claim if succeeds and options.max_bends is some(most) { result.bends.size <= most }
-  claim if succeeds { covers_enough(result.segments, points, options.min_inputs) }
+  claim if succeeds { spans(result.segments, distinct_xs(points)) }
+  claim if succeeds {
+    covers_enough(result.segments, distinct_xs(points), options.min_inputs)
+  }
 
   check_options(options)
   check_points(points)
@@ -136,9 +141,7 @@ pub fn fit(points: [Point], options: Options = Options {}) -> Fit fails Problem 
   profile = Profile.new(model, chain, options.confidence)
   corners = report.corners(model, chain)
   segments = report.segments(profile, corners)
-  if not covers_enough(segments, points, options.min_inputs) {
-    panic("the search left a segment short of inputs")
-  }
+  proof segments_cover_inputs(model, chain.knots, segments, distinct_xs(points))
 
   Fit { segments, bends: report.bends(profile, corners), scores, noise: report.noise(model, chain) }
 }
@@ -181,9 +184,21 @@ fn check_points(points: [Point]) fails Problem {
   }
 }
 
-// Checks the finished segments against the caller's own points, with no help from the search.
-fn covers_enough(segments: [Segment], points: [Point], min_inputs: Int) -> Bool {
-  var xs = points.filter(point => point.weight > 0.0).map(point => point.x).sorted()
-  xs.dedup()
-  segments.all(segment => xs.count(x => segment.start.x <= x <= segment.end.x) >= min_inputs)
+// Whether the segments start at the first input, and end at the last.
+spec fn spans(segments: [Segment], xs: [F64]) -> Bool {
+  segments.size > 0
+    and xs.size > 0
+    and segments[0].start.x == xs[0]
+    and segments[segments.size - 1].end.x == xs[xs.size - 1]
+}
+
+// Whether any n segments in a row cover n times the minimum of inputs. That's just when each can be
+// dealt its own, so an input at a bend doesn't count for both sides.
+spec fn covers_enough(segments: [Segment], xs: [F64], min_inputs: Int) -> Bool {
+  every first in 0..segments.size {
+    every last in first..segments.size {
+      xs.count(x => segments[first].start.x <= x <= segments[last].end.x)
+        >= (last - first + 1) * min_inputs
+    }
+  }
 }

@@ -206,9 +206,10 @@ test "exact points give back all their bends, and no others" (seed: u32) {
   for i, bend in found.bends { expect bend.x.is_near(places[i], 1e-9) }
 }
 
-test "the check on each fit counts neither repeats, nor weightless points, nor those outside" {
+test "the plain check of the minimum counts neither repeats, nor weightless points, nor those outside" {
   segments = fit(samples.along(4, 1.0, 1, x => x)).segments
   others =
     [-0.0, 0.0, 3.0, 3.0, 3.5].map(x => Point { x, y: x }) + [Point { x: 1.0, y: 1.0, weight: 0.0 }]
-  expect covers_enough(segments, others, 2) and not covers_enough(segments, others, 3)
+  expect plain.has_enough_inputs(segments, others, 2)
+  expect not plain.has_enough_inputs(segments, others, 3)
 }

@@ -3,12 +3,16 @@
 import ../bends { Bend, Corner, Problem, Range, Segment }
 import ./inputs { Inputs }
 import ./line { Line }
-import ./model { Chain, Model }
+import ./model { Chain, Knot, Model }
 import ./profile { Profile }
 
 // The ends of all the segments: the first input, each knot and the last input.
 pub fn corners(model: Model, chain: Chain) -> List<Corner> {
   claim if succeeds { result.size == chain.knots.size + 2 }
+  claim if succeeds {
+    every i, end in result { end.x == corner_x(model, chain.knots, i) }
+  }
+
   claim if succeeds {
     every end in result { end.x.is_finite() and end.y.is_finite() }
   }
@@ -24,6 +28,19 @@ pub fn corners(model: Model, chain: Chain) -> List<Corner> {
 
   found.push(corner(inputs, lines[chain.knots.size], inputs.xs[inputs.count() - 1]))
   found
+}
+
+pub spec fn corner_x(model: Model, knots: [Knot], index: Int) -> F64 {
+  xs = model.inputs.xs
+  x = if index <= 0 {
+    xs[0]
+  } else if index <= knots.size {
+    knots[index - 1].x
+  } else {
+    xs[xs.size - 1]
+  }
+
+  model.inputs.x_scale.restore(x)
 }
 
 fn corner(inputs: Inputs, line: Line, x: F64) -> Corner {

@@ -38,3 +38,77 @@ proof fn rising_lists_agree(a: [F64], b: [F64]) {
     prove if b.size > 0 { a.has(b[0]) }
   }
 }
+
+// Each segment reaches over the inputs that belong to it, and no input belongs to two.
+proof fn segments_cover_inputs(model: Model, knots: [Knot], segments: [Segment], xs: [F64]) {
+  require model.min_inputs >= 2 and model.allows(knots) and model.inputs.given_xs() == xs
+  require segments.size == knots.size + 1
+  require every i, segment in segments {
+    segment.start.x == report.corner_x(model, knots, i)
+      and segment.end.x == report.corner_x(model, knots, i + 1)
+  }
+
+  claim spans(segments, xs) and covers_enough(segments, xs, model.min_inputs)
+  claim every segment in segments { segment.start.x < segment.end.x }
+
+  prove is_rising(xs)
+  prove every knot in knots {
+    xs[knot.split - 1] <= model.inputs.x_scale.restore(knot.x) <= xs[knot.split]
+  } by {
+    scale.restoring_keeps_order(model.inputs.x_scale, model.inputs.xs[knot.split - 1], knot.x)
+    scale.restoring_keeps_order(model.inputs.x_scale, knot.x, model.inputs.xs[knot.split])
+  }
+
+  spec splits = [0] + knots.map(knot => knot.split) + [xs.size]
+  prove every i in 1..splits.size { splits[i] - splits[i - 1] >= model.min_inputs }
+  prove every split in splits { 0 <= split <= xs.size }
+  prove every i, segment in segments {
+    segment.start.x <= xs[splits[i]] and xs[splits[i + 1] - 1] <= segment.end.x
+  }
+
+  runs_cover_inputs(segments, xs, splits, model.min_inputs)
+}
+
+proof fn runs_cover_inputs(segments: [Segment], xs: [F64], splits: [Int], min_inputs: Int) {
+  require is_rising(xs), min_inputs >= 1, splits.size == segments.size + 1
+  require every split in splits { 0 <= split <= xs.size }
+  require every i in 1..splits.size { splits[i] - splits[i - 1] >= min_inputs }
+  require every i, segment in segments {
+    segment.start.x <= xs[splits[i]] and xs[splits[i + 1] - 1] <= segment.end.x
+  }
+
+  claim covers_enough(segments, xs, min_inputs)
+
+  prove every first in 0..segments.size {
+    every last in first..segments.size {
+      xs.count(x => segments[first].start.x <= x <= segments[last].end.x)
+        >= (last - first + 1) * min_inputs
+    }
+  } by {
+    steps_add_up(splits, min_inputs, first, last + 1)
+    run_is_counted(
+      xs,
+      splits[first],
+      splits[last + 1],
+      segments[first].start.x,
+      segments[last].end.x,
+    )
+  }
+}
+
+proof fn steps_add_up(splits: [Int], least: Int, from: Int, to: Int) {
+  require 0 <= from <= to < splits.size
+  require every i in 1..splits.size { splits[i] - splits[i - 1] >= least }
+  claim splits[to] - splits[from] >= (to - from) * least
+  decreases to - from
+
+  if from < to { steps_add_up(splits, least, from, to - 1) }
+}
+
+proof fn run_is_counted(xs: [F64], from: Int, to: Int, low: F64, high: F64) {
+  require is_rising(xs), 0 <= from < to <= xs.size, low <= xs[from], xs[to - 1] <= high
+  claim xs.count(x => low <= x <= high) >= to - from
+
+  prove every x in xs[from..to] { low <= x <= high }
+  prove xs[from..to].count(x => low <= x <= high) == to - from
+}
