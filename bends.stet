@@ -35,12 +35,18 @@ pub data Options {
 // An end of a segment.
 pub data Corner { x: F64, y: F64 }
 
+pub spec fn Corner.is_finite(self) -> Bool { @x.is_finite() and @y.is_finite() }
+
 pub data Segment { start: Corner, end: Corner, slope: F64, slope_range: Range }
 
 // The values that the points can't rule out, at the confidence that was asked for.
 pub data Range { low: F64, high: F64 }
 
 pub fn Range.has(self, value: F64) -> Bool { @low <= value <= @high }
+
+pub spec fn Range.is_finite_around(self, estimate: F64) -> Bool {
+  @low.is_finite() and @low <= estimate <= @high and @high.is_finite()
+}
 
 pub data Bend {
   x: F64,
@@ -63,6 +69,10 @@ pub type Fit {
 }
   claim @segments.size == @bends.size + 1 and @bends.size < @scores.size
   claim every segment in @segments { segment.start.x < segment.end.x }
+  // No number is a NaN or an infinity, and a slope's range holds it.
+  claim every segment in @segments { segment.start.is_finite() and segment.end.is_finite() }
+  claim every segment in @segments { segment.slope_range.is_finite_around(segment.slope) }
+  claim @noise.is_finite() and @noise >= 0.0 and every score in @scores { score.is_finite() }
   // Neighboring segments meet, at their bend.
   claim every i, bend in @bends {
     @segments[i].end == @segments[i + 1].start
@@ -110,6 +120,9 @@ pub fn fit(points: [Point], options: Options = Options {}) -> Fit fails Problem 
   claim if succeeds {
     covers_enough(result.segments, distinct_xs(points), options.min_inputs)
   }
+
+  claim if succeeds and options.flat_first { result.segments[0].is_flat() }
+  claim if succeeds and options.flat_last { result.segments[result.bends.size].is_flat() }
 
   check_options(options)
   check_points(points)
@@ -182,6 +195,10 @@ fn check_points(points: [Point]) fails Problem {
 
     if point.weight < 0.0 { fail :negative_weight(i) }
   }
+}
+
+spec fn Segment.is_flat(self) -> Bool {
+  @start.y == @end.y and @slope == 0.0 and @slope_range.low == 0.0 and @slope_range.high == 0.0
 }
 
 // Whether the segments start at the first input, and end at the last.

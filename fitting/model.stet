@@ -68,6 +68,10 @@ pub fn Model.fixed_slope(self, segment: Int, knot_count: Int) -> F64? {
   if is_flat { 0.0 } else { none }
 }
 
+pub fn Model.is_flat(self, segment: Int, knot_count: Int) -> Bool {
+  @fixed_slope(segment, knot_count) == 0.0
+}
+
 // The first and last splits that divide the inputs from..to, with the minimum on each side. Even if
 // that's 0, a knot stays within the data.
 pub fn Model.splits_within(self, from: Int, to: Int) -> (Int, Int) {
@@ -127,6 +131,9 @@ pub fn Model.right_anchors(self, knots: [Knot]) -> List<Line> {
 // Each segment's line in the best connected fit.
 pub fn Model.lines(self, knots: [Knot]) -> List<Line> {
   claim result.size == knots.size + 1
+  claim every i, line in result {
+    if @is_flat(i, knots.size) { line.slope == 0.0 }
+  }
 
   left = @left_anchors(knots)
   right = @right_anchors(knots)

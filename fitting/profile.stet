@@ -179,15 +179,18 @@ fn Profile.knot_edge(self, edit rivals: List<Chain>, index: Int, side: Side) -> 
   edge
 }
 
-// The lowest or highest plausible slope for a segment.
-pub fn Profile.slope_edge(self, segment: Int, side: Side) -> F64 {
+// The lowest or highest plausible slope for a segment, given its slope in the best chain.
+pub fn Profile.slope_edge(self, segment: Int, estimate: F64, side: Side) -> F64 {
   proved require 0 <= segment <= @best.knots.size
+  claim not side.is_beyond(estimate, result)
+  claim if @model.fixed_slope(segment, @best.knots.size) is not none { identical(result, estimate) }
 
-  estimate = @model.lines(@best.knots)[segment].slope
   if @model.fixed_slope(segment, @best.knots.size) is not none { return estimate }
 
   var edge = estimate
   for rival in @most_tilted(segment, side) {
+    invariant not side.is_beyond(estimate, edge)
+
     if @tilt(rival.knots, segment, side) is some(slope) and side.is_beyond(slope, edge) {
       edge = slope
     }
@@ -195,6 +198,9 @@ pub fn Profile.slope_edge(self, segment: Int, side: Side) -> F64 {
     // Few rivals get past the edge so far, and a tiny first step shows that with a single refit.
     var chain = copy rival, step = edge_tolerance / 2.0 * (edge - estimate)
     while step != 0.0 {
+      invariant @suits(:slope(segment), chain)
+      invariant not side.is_beyond(estimate, edge) and not side.is_beyond(0.0, step)
+
       refitted = @refitted_at(:slope(segment), chain, edge + step)
       if not @is_plausible(refitted) { break }
       chain = refitted
@@ -219,11 +225,16 @@ fn Profile.bisect(
 ) -> F64 {
   proved require @suits(target, chain)
   claim @suits(target, chain)
+  claim identical(result, plausible) or is_between(result, plausible, implausible)
 
   var inside = plausible, outside = implausible
   while (outside - inside).abs() > edge_tolerance * (outside - estimate).abs() {
+    invariant @suits(target, chain)
+    invariant identical(inside, plausible) or is_between(inside, plausible, implausible)
+    invariant identical(outside, implausible) or is_between(outside, plausible, implausible)
+
     middle = (inside + outside) / 2.0
-    if middle == inside or middle == outside { break }
+    if not is_between(middle, inside, outside) { break }
     refitted = @refitted_at(target, chain, middle)
     if @is_plausible(refitted) {
       inside = middle
@@ -234,6 +245,10 @@ fn Profile.bisect(
   }
 
   inside
+}
+
+fn is_between(value: F64, one: F64, other: F64) -> Bool {
+  one < value < other or other < value < one
 }
 
 fn Profile.end_gap(self, side: Side) -> Int {

@@ -5,6 +5,7 @@ import ./inputs { Inputs }
 import ./line { Line }
 import ./model { Chain, Knot, Model }
 import ./profile { Profile }
+import ./scale
 
 // The ends of all the segments: the first input, each knot and the last input.
 pub fn corners(model: Model, chain: Chain) -> List<Corner> {
@@ -14,19 +15,34 @@ pub fn corners(model: Model, chain: Chain) -> List<Corner> {
   }
 
   claim if succeeds {
-    every end in result { end.x.is_finite() and end.y.is_finite() }
+    every end in result { end.is_finite() }
+  }
+
+  claim if succeeds {
+    every i in 0..=chain.knots.size {
+      if model.is_flat(i, chain.knots.size) { result[i].y == result[i + 1].y }
+    }
   }
 
   inputs = model.inputs
+  count = chain.knots.size
   lines = model.lines(chain.knots)
   var found: List<Corner> = [corner(inputs, lines[0], inputs.xs[0])]
-  for i, knot in chain.knots {
-    // The two lines agree here but for rounding. Going by the flatter one keeps a flat one level.
-    flatter = if lines[i].slope.abs() <= lines[i + 1].slope.abs() { i } else { i + 1 }
-    found.push(corner(inputs, lines[flatter], knot.x))
+  for i, line in lines {
+    invariant found.size == i + 1
+    invariant every k, end in found { end.x == corner_x(model, chain.knots, k) and end.is_finite() }
+    invariant every k in 0..i {
+      if model.is_flat(k, count) { found[k].y == found[k + 1].y }
+    }
+
+    // Two lines agree at their knot but for rounding, which moves the flatter one's height less.
+    flatter = if i == count or line.slope.abs() <= lines[i + 1].slope.abs() { i } else { i + 1 }
+    x = if i < count { chain.knots[i].x } else { inputs.xs[inputs.count() - 1] }
+    var end = corner(inputs, lines[flatter], x)
+    if model.is_flat(i, count) { end.y = found[i].y }
+    found.push(end)
   }
 
-  found.push(corner(inputs, lines[chain.knots.size], inputs.xs[inputs.count() - 1]))
   found
 }
 
@@ -54,18 +70,20 @@ pub fn segments(profile: Profile, ends: [Corner]) -> List<Segment> {
   proved require ends.size == profile.best.knots.size + 2
   claim if succeeds { result.size == profile.best.knots.size + 1 }
   claim if succeeds {
-    every i, segment in result {
-      identical(segment.start, ends[i]) and identical(segment.end, ends[i + 1])
-    }
+    every i, segment in result { describes(segment, profile, ends, i) }
   }
 
   inputs = profile.model.inputs
   var found = List<Segment>()
   for i, line in profile.model.lines(profile.best.knots) {
-    slope_range = Range {
-      low: slope(inputs, profile.slope_edge(i, :low)),
-      high: slope(inputs, profile.slope_edge(i, :high)),
-    }
+    invariant found.size == i and every k, segment in found { describes(segment, profile, ends, k) }
+
+    low = profile.slope_edge(i, line.slope, :low)
+    high = profile.slope_edge(i, line.slope, :high)
+    slope_range = Range { low: slope(inputs, low), high: slope(inputs, high) }
+    proof scale.restoring_keeps_slopes_in_order(inputs.y_scale, inputs.x_scale, low, line.slope)
+    proof scale.restoring_keeps_slopes_in_order(inputs.y_scale, inputs.x_scale, line.slope, high)
+    proof scale.restoring_keeps_slopes_in_order(inputs.y_scale, inputs.x_scale, high, high)
 
     found.push(Segment {
       start: ends[i],
@@ -76,6 +94,19 @@ pub fn segments(profile: Profile, ends: [Corner]) -> List<Segment> {
   }
 
   found
+}
+
+spec fn describes(segment: Segment, profile: Profile, ends: [Corner], index: Int) -> Bool {
+  range = segment.slope_range
+  0 <= index < ends.size - 1
+    and identical(segment.start, ends[index])
+    and identical(segment.end, ends[index + 1])
+    and range.is_finite_around(segment.slope)
+    and if profile.model.is_flat(index, ends.size - 2) {
+      range.low == 0.0 and range.high == 0.0
+    } else {
+      true
+    }
 }
 
 fn slope(inputs: Inputs, scaled: F64) -> F64 {
@@ -106,6 +137,8 @@ pub fn bends(profile: Profile, ends: [Corner]) -> List<Bend> {
 }
 
 pub fn noise(model: Model, chain: Chain) -> F64 {
+  claim if succeeds { result.is_finite() and result >= 0.0 }
+
   variance = chain.error / F64(model.degrees_of_freedom(chain.knots.size))
   finite(model.inputs.y_scale.restore_distance(model.inputs.weight_scale.restore(variance).sqrt()))
 }

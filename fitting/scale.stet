@@ -61,4 +61,5 @@ pub proof fn restoring_keeps_slopes_in_order(scale: Scale, per: Scale, low: F64,
   }
 
   claim if low == 0.0 { scale.restore_slope(low, per) == 0.0 }
+  claim if low.is_nan() { scale.restore_slope(low, per).is_nan() }
 }
