@@ -48,6 +48,8 @@ pub spec fn Range.is_finite_around(self, estimate: F64) -> Bool {
   @low.is_finite() and @low <= estimate <= @high and @high.is_finite()
 }
 
+pub spec fn Range.precedes(self, other: Range) -> Bool { @low <= other.low and @high <= other.high }
+
 pub data Bend {
   x: F64,
   y: F64,
@@ -73,6 +75,14 @@ pub type Fit {
   claim every segment in @segments { segment.start.is_finite() and segment.end.is_finite() }
   claim every segment in @segments { segment.slope_range.is_finite_around(segment.slope) }
   claim @noise.is_finite() and @noise >= 0.0 and every score in @scores { score.is_finite() }
+  // A bend's range holds it, and is within the data.
+  claim every bend in @bends {
+    bend.x_range.is_finite_around(bend.x)
+      and @segments[0].start.x <= bend.x_range.low
+      and bend.x_range.high <= @segments[@bends.size].end.x
+  }
+  // Ranges may overlap, but are in the order of their bends.
+  claim every i in 1..@bends.size { @bends[i - 1].x_range.precedes(@bends[i].x_range) }
   // Neighboring segments meet, at their bend.
   claim every i, bend in @bends {
     @segments[i].end == @segments[i + 1].start

@@ -69,6 +69,13 @@ spec fn Profile.suits(self, target: Target, chain: Chain) -> Bool {
   }
 }
 
+// Whether x is between a knot of the best chain and one end of the data.
+pub spec fn Profile.is_toward(self, side: Side, index: Int, x: F64) -> Bool {
+  xs = @model.inputs.xs
+  knot = @best.knots.get(index) else return false
+  if side is :low { xs[0] <= x <= knot.x } else { knot.x <= x <= xs[xs.size - 1] }
+}
+
 fn for_slopes(model: Model) -> Model { Model { ..model, min_inputs: min_inputs_for_slopes } }
 
 pub fn Profile.new(model: Model, take best: Chain, confidence: F64) -> Profile {
@@ -129,6 +136,11 @@ fn Profile.gather_rivals(edit self, index: Int, side: Side) {
 // ahead of it, so those come later, and may start from where it left them.
 pub fn Profile.knot_ranges(self) -> List<Range> {
   claim result.size == @best.knots.size
+  claim every i, range in result {
+    @is_toward(:low, i, range.low) and @is_toward(:high, i, range.high)
+  }
+
+  claim every i in 1..result.size { result[i - 1].precedes(result[i]) }
 
   var rivals = @knot_rivals
   var ranges = @best.knots.map(knot => Range { low: knot.x, high: knot.x })
@@ -136,11 +148,25 @@ pub fn Profile.knot_ranges(self) -> List<Range> {
   // Two knots that share a gap may be left in either order, so the edge so far counts too.
   var low = F64.infinity(), high = -F64.infinity()
   for index in 0..ranges.size {
+    invariant ranges.size == @best.knots.size
+      and every rival in rivals { is_rival(@model, rival, @best) }
+    invariant high == if index == 0 { -F64.infinity() } else { ranges[index - 1].high }
+    invariant every i in 0..index { @is_toward(:high, i, ranges[i].high) }
+    invariant every i in 1..index { ranges[i - 1].high <= ranges[i].high }
+
     high = max(high, @knot_edge(edit rivals, index, :high))
     ranges[index].high = high
   }
 
   for index in reverse 0..ranges.size {
+    invariant ranges.size == @best.knots.size
+      and every rival in rivals { is_rival(@model, rival, @best) }
+    invariant every i in 0..ranges.size { @is_toward(:high, i, ranges[i].high) }
+    invariant every i in 1..ranges.size { ranges[i - 1].high <= ranges[i].high }
+    invariant low == if index == ranges.size { F64.infinity() } else { ranges[index].low }
+    invariant every i in index..ranges.size { @is_toward(:low, i, ranges[i].low) }
+    invariant every i in index + 1..ranges.size { ranges[i - 1].low <= ranges[i].low }
+
     low = min(low, @knot_edge(edit rivals, index, :low))
     ranges[index].low = low
   }
@@ -154,10 +180,14 @@ fn Profile.knot_edge(self, edit rivals: List<Chain>, index: Int, side: Side) -> 
   proved require 0 <= index < @best.knots.size
   proved require every rival in rivals { is_rival(@model, rival, @best) }
   claim every rival in rivals { is_rival(@model, rival, @best) }
+  claim @is_toward(side, index, result)
 
   xs = @model.inputs.xs
   var inside = @farthest(rivals, index, side), near = inside.knots[index], outside: Knot? = none
   for split in probes(side, near.split, @end_gap(side)) {
+    invariant is_rival(@model, inside, @best) and @is_toward(side, index, near.x)
+    invariant if outside is some(far) { @is_toward(side, index, far.x) }
+
     if outside is not none and side.sign * (split - @horizon(index, side)) > 0 { break }
     probe = @deciding_place(index, side, split)
     chain = @with_knot_held(inside, index, probe)
@@ -290,17 +320,24 @@ fn Profile.places_alone(self, model: Model, knots: [Knot], index: Int) -> List<K
 fn Profile.farthest(self, rivals: [Chain], index: Int, side: Side) -> Chain {
   proved require 0 <= index < @best.knots.size
   proved require every rival in rivals { is_rival(@model, rival, @best) }
-  claim is_rival(@model, result, @best)
+  claim is_rival(@model, result, @best) and @is_toward(side, index, result.knots[index].x)
 
   var knots = @best.knots
   for rival in rivals {
+    invariant knots.size == @best.knots.size and @model.allows(knots)
+    invariant @is_toward(side, index, knots[index].x)
+
     if side.is_beyond(rival.knots[index].x, knots[index].x) { knots = rival.knots }
   }
 
+  var knot = knots[index]
   for place in @places_alone(@model, knots, index) {
-    if side.is_beyond(place.x, knots[index].x) { knots[index] = place }
+    invariant @model.allows(knots.with_item_at(index, knot)) and @is_toward(side, index, knot.x)
+
+    if side.is_beyond(place.x, knot.x) { knot = place }
   }
 
+  knots[index] = knot
   @model.chain(knots)
 }
 

@@ -114,7 +114,15 @@ fn slope(inputs: Inputs, scaled: F64) -> F64 {
 }
 
 pub fn bends(profile: Profile, ends: [Corner]) -> List<Bend> {
+  proved require ends.size == profile.best.knots.size + 2
+  proved require every i, end in ends { end.x == corner_x(profile.model, profile.best.knots, i) }
+
   claim result.size == ends.size - 2
+  claim every bend in result {
+    ends[0].x <= bend.x_range.low <= bend.x <= bend.x_range.high <= ends[ends.size - 1].x
+  }
+
+  claim every i in 1..result.size { result[i - 1].x_range.precedes(result[i].x_range) }
   claim every i, bend in result {
     identical(bend.x, ends[i + 1].x) and identical(bend.y, ends[i + 1].y)
   }
@@ -125,15 +133,20 @@ pub fn bends(profile: Profile, ends: [Corner]) -> List<Bend> {
   }
 
   x_scale = profile.model.inputs.x_scale
-  var found = List<Bend>()
   scaled = profile.knot_ranges()
-  for i, end in ends[1..ends.size - 1] {
-    x_range = Range { low: x_scale.restore(scaled[i].low), high: x_scale.restore(scaled[i].high) }
-    is_poorly_located = x_range.low <= ends[0].x or x_range.high >= ends[ends.size - 1].x
-    found.push(Bend { x: end.x, y: end.y, x_range, is_poorly_located })
+  prove every low: F64 {
+    every high: F64 {
+      if low <= high { x_scale.restore(low) <= x_scale.restore(high) }
+    }
+  } by {
+    scale.restoring_keeps_order(x_scale, low, high)
   }
 
-  found
+  List.filled_by(scaled.size, i => {
+    x_range = Range { low: x_scale.restore(scaled[i].low), high: x_scale.restore(scaled[i].high) }
+    is_poorly_located = x_range.low <= ends[0].x or x_range.high >= ends[ends.size - 1].x
+    Bend { x: ends[i + 1].x, y: ends[i + 1].y, x_range, is_poorly_located }
+  })
 }
 
 pub fn noise(model: Model, chain: Chain) -> F64 {
