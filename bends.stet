@@ -2,6 +2,9 @@
 
 pub module
 
+must not panic
+must terminate
+
 part proofs/bends
 
 import ./fitting/inputs { Inputs, is_rising }

@@ -85,6 +85,8 @@ pub fn best_chains(model: Model, candidates: [List<Knot>]) -> List<Chain> {
 
 // The best path to a knot through each of the stops that's far enough before it.
 fn paths_to(model: Model, stops: [Stop], knot: Knot, slope: F64?) -> List<Path> {
+  proved require 0 <= knot.split <= model.inputs.xs.size
+    and every stop in stops { model.allows_place(stop.knot) }
   claim every path in result { path.leads_from(stops, knot, model.min_inputs) }
   claim if stops.size > 0
       and stops[0].paths.size > 0

@@ -31,8 +31,10 @@ pub spec fn is_rising(xs: [F64]) -> Bool {
 pub spec fn Inputs.given_xs(self) -> [F64] { @xs.map(x => @x_scale.restore(x)) }
 
 pub fn Inputs.new(take points: List<Point>) -> Inputs {
-  require not points.is_empty(), points.all(point => point.weight > 0.0 and point.x.is_finite())
-  require points.all(point => point.y.is_finite())
+  require not points.is_empty()
+  proved require every point in points {
+    point.weight > 0.0 and point.x.is_finite() and point.y.is_finite()
+  }
 
   claim if fails { fails Problem.too_extreme }
   claim if succeeds { result.point_count == (old points).size }
@@ -123,7 +125,11 @@ fn merge_upward(leaves: [Line]) -> List<Line> {
 pub fn Inputs.count(self) -> Size { @xs.size }
 
 // The points at one input.
-pub fn Inputs.at(self, index: Int) -> Line { @tree[@xs.size + index] }
+pub fn Inputs.at(self, index: Int) -> Line {
+  proved require 0 <= index < @xs.size
+
+  @tree[@xs.size + index]
+}
 
 // The best line through the inputs from..to, in logarithmic time.
 pub fn Inputs.line(self, from: Int, to: Int) -> Line {

@@ -30,7 +30,11 @@ pub fn Chain.keep_better(edit self, take other: Chain) {
   if other.error < @error { self = other }
 }
 
-pub fn Chain.knots_without(self, index: Int) -> List<Knot> { @knots[..index] + @knots[index + 1..] }
+pub fn Chain.knots_without(self, index: Int) -> List<Knot> {
+  proved require 0 <= index < @knots.size
+
+  @knots[..index] + @knots[index + 1..]
+}
 
 // What's kept still while the rest of a chain is refitted, to see whether its value is plausible.
 // `gap` keeps a knot in its gap, but lets it move there.
@@ -75,6 +79,8 @@ pub fn Model.is_flat(self, segment: Int, knot_count: Int) -> Bool {
 // The first and last splits that divide the inputs from..to, with the minimum on each side. Even if
 // that's 0, a knot stays within the data.
 pub fn Model.splits_within(self, from: Int, to: Int) -> (Int, Int) {
+  proved require 0 <= from <= @inputs.xs.size and 0 <= to <= @inputs.xs.size
+
   (max(from + @min_inputs, 1), min(to - @min_inputs, @inputs.count() - 1))
 }
 
@@ -95,6 +101,8 @@ pub fn Model.middle_of_gap(self, split: Int) -> Knot {
 
 // The inputs that belong to a segment, as from..to.
 pub fn Model.span(self, knots: [Knot], segment: Int) -> (Int, Int) {
+  proved require 0 <= segment <= knots.size
+
   from = if segment == 0 { 0 } else { knots[segment - 1].split }
   to = if segment == knots.size { @inputs.count() } else { knots[segment].split }
   (from, to)
@@ -102,12 +110,15 @@ pub fn Model.span(self, knots: [Knot], segment: Int) -> (Int, Int) {
 
 // A segment's best line through its own points and the given anchors.
 pub fn Model.line(self, knots: [Knot], segment: Int, anchors: Line) -> Line {
+  proved require 0 <= segment <= knots.size and @allows(knots)
+
   (from, to) = @span(knots, segment)
   @inputs.line(from, to).merged(anchors).with_slope(@fixed_slope(segment, knots.size))
 }
 
 // For each segment, the anchor that stands for all the segments on its left.
 pub fn Model.left_anchors(self, knots: [Knot]) -> List<Line> {
+  proved require @allows(knots)
   claim result.size == knots.size + 1
 
   var anchors = List.filled(knots.size + 1, Line {})
@@ -118,6 +129,7 @@ pub fn Model.left_anchors(self, knots: [Knot]) -> List<Line> {
 
 // For each segment, the anchor that stands for all the segments on its right.
 pub fn Model.right_anchors(self, knots: [Knot]) -> List<Line> {
+  proved require @allows(knots)
   claim result.size == knots.size + 1
 
   var anchors = List.filled(knots.size + 1, Line {})
@@ -130,6 +142,7 @@ pub fn Model.right_anchors(self, knots: [Knot]) -> List<Line> {
 
 // Each segment's line in the best connected fit.
 pub fn Model.lines(self, knots: [Knot]) -> List<Line> {
+  proved require @allows(knots)
   claim result.size == knots.size + 1
   claim every i, line in result {
     if @is_flat(i, knots.size) { line.slope == 0.0 }
@@ -141,6 +154,7 @@ pub fn Model.lines(self, knots: [Knot]) -> List<Line> {
 }
 
 pub fn Model.chain(self, take knots: List<Knot>) -> Chain {
+  proved require @allows(knots)
   claim identical(result.knots, old knots)
 
   error = @line(knots, knots.size, @left_anchors(knots)[knots.size]).error
@@ -148,13 +162,13 @@ pub fn Model.chain(self, take knots: List<Knot>) -> Chain {
 }
 
 // The number of points, less one for the height, each knot and each slope that isn't flat.
-pub fn Model.degrees_of_freedom(self, knot_count: Int) -> Int {
+pub fn Model.degrees_of_freedom(self, knot_count: Size) -> Int {
   flat_count = min(Int(@flat_first) + Int(@flat_last), knot_count + 1)
   @inputs.point_count - (2 * knot_count + 2 - flat_count)
 }
 
 // Whether each segment can have its inputs, with a point left over to measure the noise by.
-pub fn Model.has_room_for(self, knot_count: Int) -> Bool {
+pub fn Model.has_room_for(self, knot_count: Size) -> Bool {
   @inputs.count() / (knot_count + 1) >= @min_inputs and @degrees_of_freedom(knot_count) >= 1
 }
 

@@ -14,6 +14,9 @@ import ./student
 // An edge is found to within this share of its distance from the estimate.
 const edge_tolerance = 1e-7
 
+// More than the times that a float can be doubled or halved, so it never cuts a search short.
+const max_doublings = 2100
+
 // The fewest inputs in a segment of the fits that a knot's range spans.
 const min_inputs_for_knots = 0
 
@@ -79,6 +82,7 @@ pub spec fn Profile.is_toward(self, side: Side, index: Int, x: F64) -> Bool {
 fn for_slopes(model: Model) -> Model { Model { ..model, min_inputs: min_inputs_for_slopes } }
 
 pub fn Profile.new(model: Model, take best: Chain, confidence: F64) -> Profile {
+  proved require 0.0 < confidence < 1.0 and model.degrees_of_freedom(best.knots.size) >= 1
   proved require model.min_inputs >= min_inputs_for_slopes and model.allows(best.knots)
   claim identical(result.best, old best)
     and identical(result.model, Model { ..model, min_inputs: 0 })
@@ -104,6 +108,8 @@ fn Profile.is_plausible(self, chain: Chain) -> Bool { chain.error <= @error_limi
 // The farthest split at which a knot is tried once it has become implausible. That's past the knots
 // that are near it.
 fn Profile.horizon(self, index: Int, side: Side) -> Int {
+  proved require 0 <= index < @best.knots.size
+
   @best.knots.get(index + side.sign * (near_knots + 1))?.split else @end_gap(side)
 }
 
@@ -227,10 +233,11 @@ pub fn Profile.slope_edge(self, segment: Int, estimate: F64, side: Side) -> F64 
 
     // Few rivals get past the edge so far, and a tiny first step shows that with a single refit.
     var chain = copy rival, step = edge_tolerance / 2.0 * (edge - estimate)
-    while step != 0.0 {
+    for _ in 0..max_doublings {
       invariant @suits(:slope(segment), chain)
       invariant not side.is_beyond(estimate, edge) and not side.is_beyond(0.0, step)
 
+      if step == 0.0 { break }
       refitted = @refitted_at(:slope(segment), chain, edge + step)
       if not @is_plausible(refitted) { break }
       chain = refitted
@@ -258,11 +265,12 @@ fn Profile.bisect(
   claim identical(result, plausible) or is_between(result, plausible, implausible)
 
   var inside = plausible, outside = implausible
-  while (outside - inside).abs() > edge_tolerance * (outside - estimate).abs() {
+  for _ in 0..max_doublings {
     invariant @suits(target, chain)
     invariant identical(inside, plausible) or is_between(inside, plausible, implausible)
     invariant identical(outside, implausible) or is_between(outside, plausible, implausible)
 
+    if not ((outside - inside).abs() > edge_tolerance * (outside - estimate).abs()) { break }
     middle = (inside + outside) / 2.0
     if not is_between(middle, inside, outside) { break }
     refitted = @refitted_at(target, chain, middle)
@@ -289,6 +297,8 @@ fn Profile.end_gap(self, side: Side) -> Int {
 // That's the outer side itself, except in the end gap. A segment that may slope can pass through
 // the end input from anywhere else in that gap, so all of it is as plausible as its inner side.
 fn Profile.deciding_place(self, index: Int, side: Side, split: Int) -> Knot {
+  proved require 0 <= index < @best.knots.size and 1 <= split < @model.inputs.xs.size
+
   (inner, outer, segment_beyond) = match side {
     :low => (split, split - 1, index)
     :high => (split - 1, split, index + 1)
@@ -343,6 +353,8 @@ fn Profile.farthest(self, rivals: [Chain], index: Int, side: Side) -> Chain {
 
 // The lowest or highest slope that's plausible for a segment without moving any knot.
 fn Profile.tilt(self, knots: [Knot], segment: Int, side: Side) -> F64? {
+  proved require 0 <= segment <= knots.size and @model.allows(knots)
+
   line = @model.lines(knots)[segment]
   slope = line.slope + F64(side.sign) * (@error_limit - line.error).sqrt() / line.spread.sqrt()
   if slope.is_finite() { slope } else { none }
@@ -353,12 +365,13 @@ fn Profile.most_tilted(self, segment: Int, side: Side) -> List<Chain> {
   proved require 0 <= segment <= @best.knots.size
   claim every rival in result { is_rival(for_slopes(@model), rival, @best) }
 
-  var rivals = @slope_rivals + [@tilted_alone(segment, side)]
-  rivals.sort_by(rival => {
-    slope = @tilt(rival.knots, segment, side) else return F64.infinity()
-    if side is :low { slope } else { -slope }
+  var ranked = (@slope_rivals + [@tilted_alone(segment, side)]).map(rival => {
+    slope = @tilt(rival.knots, segment, side) else return (F64.infinity(), rival)
+    (if side is :low { slope } else { -slope }, rival)
   })
 
+  ranked.sort_by(((rank, _)) => rank)
+  var rivals = ranked.map(((_, rival)) => rival)
   rivals.dedup_by(rival => rival.knots.map(knot => knot.split))
   rivals.truncate(rivals_followed)
   rivals
@@ -422,7 +435,7 @@ fn Profile.refit(self, held: Model, take knots: List<Knot>, index: Int) -> Chain
 
 // Splits from start to end, or none if start is beyond it. They're at every gap at first, and then
 // ever sparser.
-fn probes(side: Side, start: Int, end: Int) -> List<Int> {
+fn probes(side: Side, start: Size, end: Size) -> List<Int> {
   claim every split in result {
     if side is :low { end <= split <= start } else { start <= split <= end }
   }

@@ -89,7 +89,7 @@ fn shift_together(model: Model, edit chain: Chain) {
 }
 
 // The knot, and the same share of the way across the gaps that are a stride away.
-fn shifts(model: Model, chain: Chain, index: Int, stride: Int) -> List<Knot> {
+fn shifts(model: Model, chain: Chain, index: Int, stride: Size) -> List<Knot> {
   proved require 0 <= index < chain.knots.size and model.allows_place(chain.knots[index])
   claim result.size > 0 and result[0].split == chain.knots[index].split
   claim every knot in result { model.allows_place(knot) }

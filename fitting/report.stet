@@ -9,6 +9,7 @@ import ./scale
 
 // The ends of all the segments: the first input, each knot and the last input.
 pub fn corners(model: Model, chain: Chain) -> List<Corner> {
+  proved require model.allows(chain.knots)
   claim if succeeds { result.size == chain.knots.size + 2 }
   claim if succeeds {
     every i, end in result { end.x == corner_x(model, chain.knots, i) }

@@ -25,6 +25,8 @@ pub fn Stretch.around(
   left_anchor: Line,
   right_anchor: Line,
 ) -> Stretch {
+  proved require 0 <= index < knots.size
+
   Stretch {
     from: model.span(knots, index).0,
     to: model.span(knots, index + 1).1,
@@ -37,6 +39,7 @@ pub fn Stretch.around(
 
 // The best place in each gap, for the splits first..=last. It takes constant time for each.
 pub fn Stretch.placements(self, inputs: Inputs, first: Int, last: Int) -> List<Placement> {
+  proved require 0 <= @from <= first and last <= @to <= inputs.xs.size
   proved require first >= 1 and last < inputs.xs.size
   claim every place in result {
     first <= place.knot.split <= last and place.knot.is_in_gap(inputs.xs)

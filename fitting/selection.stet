@@ -50,6 +50,8 @@ fn improve_shorter(model: Model, edit chains: [Chain]) {
 // information criterion, but with the error divided by the degrees of freedom, which keeps a
 // handful of points from being fitted with as many knots as they have room for.
 pub fn scores(model: Model, chains: [Chain], penalty: F64) -> List<F64> {
+  claim result.size == chains.size
+
   point_count = F64(model.inputs.point_count)
   chains.map(chain => {
     misfit = point_count * (model.variance(chain) / model.variance(chains[0])).ln()
@@ -59,7 +61,7 @@ pub fn scores(model: Model, chains: [Chain], penalty: F64) -> List<F64> {
 
 // The contender with the winning score.
 pub fn best(chains: [Chain], their_scores: [F64]) -> Chain {
-  require every count, chain in chains { chain.knots.size == count }
+  require 1 <= their_scores.size <= chains.size
 
   chains[winner(their_scores)]
 }

@@ -3,7 +3,7 @@
 import math { pi }
 
 // The t for which -t..t holds the given share of the distribution.
-pub fn critical_value(confidence: F64, degrees_of_freedom: Int) -> F64 {
+pub fn critical_value(confidence: F64, degrees_of_freedom: Size) -> F64 {
   require 0.0 < confidence < 1.0, degrees_of_freedom >= 1
 
   var low = 0.0, high = pi / 2.0
@@ -17,7 +17,7 @@ pub fn critical_value(confidence: F64, degrees_of_freedom: Int) -> F64 {
 
 // The share within -t..t, where t is tan(angle) times the root of the degrees of freedom. These are
 // the finite series of Abramowitz and Stegun, 26.7.3 and 26.7.4.
-fn share_within(angle: F64, degrees_of_freedom: Int) -> F64 {
+fn share_within(angle: F64, degrees_of_freedom: Size) -> F64 {
   is_odd = degrees_of_freedom % 2 == 1
   cosine = angle.cos()
   var sum = 0.0, term = if is_odd { cosine } else { 1.0 }
