@@ -126,8 +126,16 @@ Problem is Shown {
 // Fits connected segments by weighted least squares, with as many bends as the points support. The
 // points may be in any order, and may share an x.
 pub fn fit(points: [Point], options: Options = Options {}) -> Fit fails Problem {
-  claim if points.any(point => is_bad(point)) { fails }
-  claim if distinct_xs(points).size < options.min_inputs { fails }
+  // Bad input is refused, and good input only for numbers that a float can't hold.
+  claim if is_good(points, options) { succeeds or fails :too_extreme } else { fails }
+
+  // Each other refusal gives a true reason.
+  claim if fails :not_finite(i) { points.get(i) is some(point) and not point.is_finite() }
+  claim if fails :negative_weight(i) { points.get(i) is some(point) and point.weight < 0.0 }
+  claim if fails :bad_option(_) { not options.are_good() }
+  claim if fails :too_few_inputs { distinct_xs(points).size < options.min_inputs }
+  claim if fails :too_few_points { not can_measure_noise(points, options) }
+
   claim if succeeds and options.max_bends is some(most) { result.bends.size <= most }
   claim if succeeds { spans(result.segments, distinct_xs(points)) }
   claim if succeeds {
@@ -157,7 +165,10 @@ pub fn fit(points: [Point], options: Options = Options {}) -> Fit fails Problem 
     flat_last: options.flat_last,
   }
 
+  prove inputs.point_count == points.count(point => point.weight > 0.0)
+  prove model.has_room_for(0) == can_measure_noise(points, options)
   if not model.has_room_for(0) { fail :too_few_points }
+  prove is_good(points, options)
 
   chains = selection.contenders(model, options.penalty, options.max_bends, options.lookahead)
   scores = selection.scores(model, chains, options.penalty)
@@ -174,12 +185,30 @@ pub fn fit(points: [Point], options: Options = Options {}) -> Fit fails Problem 
 
 // The fitted y at x. Beyond the data, the nearest segment carries on.
 pub fn Fit.predict(self, x: F64) -> F64 {
+  // The line goes through each corner.
+  claim every segment in @segments {
+    if x == segment.start.x { result == segment.start.y }
+  }
+
+  claim every segment in @segments {
+    if x == segment.end.x { result == segment.end.y }
+  }
+
+  prove every i in 0..@segments.size {
+    every j in i + 1..@segments.size { @segments[i].end.x <= @segments[j].start.x }
+  } by {
+    segments_are_in_order(self, i, j)
+  }
+
   segment = @segments[@bends.partition_point(bend => bend.x <= x)]
   nearer = if x - segment.start.x <= segment.end.x - x { segment.start } else { segment.end }
   nearer.y + segment.slope * (x - nearer.x)
 }
 
 fn check_options(options: Options) fails Problem {
+  claim succeeds == options.are_good()
+  claim if fails { fails :bad_option(_) }
+
   if options.min_inputs < 2 { fail :bad_option("min_inputs must be at least 2") }
   if (options.max_bends else 0) < 0 { fail :bad_option("max_bends can't be negative") }
   if options.lookahead < 1 { fail :bad_option("lookahead must be at least 1") }
@@ -189,8 +218,27 @@ fn check_options(options: Options) fails Problem {
   }
 }
 
-spec fn is_bad(point: Point) -> Bool {
-  point.weight < 0.0 or [point.x, point.y, point.weight].any(number => not number.is_finite())
+spec fn is_good(points: [Point], options: Options) -> Bool {
+  options.are_good()
+    and (every point in points { point.is_finite() and point.weight >= 0.0 })
+    and distinct_xs(points).size >= options.min_inputs
+    and can_measure_noise(points, options)
+}
+
+spec fn Options.are_good(self) -> Bool {
+  @min_inputs >= 2
+    and (@max_bends is none or (@max_bends is some(most) and most >= 0))
+    and 0.0 < @confidence < 1.0
+    and 0.0 <= @penalty < F64.infinity()
+    and @lookahead >= 1
+}
+
+spec fn Point.is_finite(self) -> Bool { @x.is_finite() and @y.is_finite() and @weight.is_finite() }
+
+// A flat line uses up one point, and a sloped one two.
+spec fn can_measure_noise(points: [Point], options: Options) -> Bool {
+  points.count(point => point.weight > 0.0)
+    > if options.flat_first or options.flat_last { 1 } else { 2 }
 }
 
 // The inputs: each x that has a point of positive weight, once, from the smallest up.
@@ -199,7 +247,10 @@ spec fn distinct_xs(points: [Point]) -> [F64] {
 }
 
 fn check_points(points: [Point]) fails Problem {
-  claim fails == points.any(point => is_bad(point))
+  claim succeeds == every point in points { point.is_finite() and point.weight >= 0.0 }
+  claim if fails { fails :not_finite(_) or fails :negative_weight(_) }
+  claim if fails :not_finite(i) { points.get(i) is some(point) and not point.is_finite() }
+  claim if fails :negative_weight(i) { points.get(i) is some(point) and point.weight < 0.0 }
 
   for i, point in points {
     if not (point.x.is_finite() and point.y.is_finite() and point.weight.is_finite()) {

@@ -213,3 +213,32 @@ test "the plain check of the minimum counts neither repeats, nor weightless poin
   expect plain.has_enough_inputs(segments, others, 2)
   expect not plain.has_enough_inputs(segments, others, 3)
 }
+
+// Small whole numbers give ties, repeats, constants and exact fits, where a 0 / 0 could come up.
+type Digit = Int where 0 <= it <= 9
+type Digits = List<(Digit, Digit, Digit)> where it.size <= 24
+
+test "good input of ordinary numbers always gets a fit" (
+  digits: Digits,
+  flats: Flats,
+  min_inputs: MinInputs,
+  choice: u16,
+) {
+  levels = each(1, 2, 10)
+  points = digits.map(((x, y, weight)) => Point {
+    x: F64(x),
+    y: F64(y % levels),
+    weight: F64(weight),
+  }) + List.filled_by(5, i => Point { x: F64(2 * i), y: F64(i * i % levels) })
+
+  options = Options {
+    flat_first: flats.first,
+    flat_last: flats.last,
+    min_inputs,
+    confidence: [0.95, 1e-300, 0.5, 1.0 - F64.epsilon() / 2.0][choice % 4],
+    penalty: [2.0, 0.0, 1e300][choice % 3],
+    lookahead: [4, 1, Int.max_value(), 2, 3][choice % 5],
+  }
+
+  expect plain.has_enough_inputs(fit(points, options).segments, points, min_inputs)
+}

@@ -10,6 +10,7 @@ import ./scale
 // The ends of all the segments: the first input, each knot and the last input.
 pub fn corners(model: Model, chain: Chain) -> List<Corner> {
   proved require model.allows(chain.knots)
+  claim if fails { fails Problem.too_extreme }
   claim if succeeds { result.size == chain.knots.size + 2 }
   claim if succeeds {
     every i, end in result { end.x == corner_x(model, chain.knots, i) }
@@ -69,6 +70,7 @@ fn corner(inputs: Inputs, line: Line, x: F64) -> Corner {
 
 pub fn segments(profile: Profile, ends: [Corner]) -> List<Segment> {
   proved require ends.size == profile.best.knots.size + 2
+  claim if fails { fails Problem.too_extreme }
   claim if succeeds { result.size == profile.best.knots.size + 1 }
   claim if succeeds {
     every i, segment in result { describes(segment, profile, ends, i) }

@@ -112,3 +112,13 @@ proof fn run_is_counted(xs: [F64], from: Int, to: Int, low: F64, high: F64) {
   prove every x in xs[from..to] { low <= x <= high }
   prove xs[from..to].count(x => low <= x <= high) == to - from
 }
+
+proof fn segments_are_in_order(found: Fit, earlier: Int, later: Int) {
+  require 0 <= earlier < later < found.segments.size
+  claim found.segments[earlier].end.x <= found.segments[later].start.x
+  decreases later
+
+  prove found.segments[later - 1].end.x == found.bends[later - 1].x
+
+  if earlier + 1 < later { segments_are_in_order(found, earlier, later - 1) }
+}
