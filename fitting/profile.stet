@@ -148,44 +148,75 @@ pub fn Profile.knot_ranges(self) -> List<Range> {
 
   claim every i in 1..result.size { result[i - 1].precedes(result[i]) }
 
-  var rivals = @knot_rivals
+  var reached = List<Chain>()
   var ranges = @best.knots.map(knot => Range { low: knot.x, high: knot.x })
 
   // Two knots that share a gap may be left in either order, so the edge so far counts too.
   var low = F64.infinity(), high = -F64.infinity()
   for index in 0..ranges.size {
     invariant ranges.size == @best.knots.size
-      and every rival in rivals { is_rival(@model, rival, @best) }
+      and every rival in reached { is_rival(@model, rival, @best) }
     invariant high == if index == 0 { -F64.infinity() } else { ranges[index - 1].high }
     invariant every i in 0..index { @is_toward(:high, i, ranges[i].high) }
     invariant every i in 1..index { ranges[i - 1].high <= ranges[i].high }
 
-    high = max(high, @knot_edge(edit rivals, index, :high))
+    high = max(high, @knot_edge(edit reached, index, :high))
     ranges[index].high = high
   }
 
   for index in reverse 0..ranges.size {
     invariant ranges.size == @best.knots.size
-      and every rival in rivals { is_rival(@model, rival, @best) }
+      and every rival in reached { is_rival(@model, rival, @best) }
     invariant every i in 0..ranges.size { @is_toward(:high, i, ranges[i].high) }
     invariant every i in 1..ranges.size { ranges[i - 1].high <= ranges[i].high }
     invariant low == if index == ranges.size { F64.infinity() } else { ranges[index].low }
     invariant every i in index..ranges.size { @is_toward(:low, i, ranges[i].low) }
     invariant every i in index + 1..ranges.size { ranges[i - 1].low <= ranges[i].low }
 
-    low = min(low, @knot_edge(edit rivals, index, :low))
+    low = min(low, @knot_edge(edit reached, index, :low))
     ranges[index].low = low
   }
 
   ranges
 }
 
-// The lowest or highest plausible x for a knot. There may be implausible ones on the way there.
-// The last plausible chain joins the rivals.
-fn Profile.knot_edge(self, edit rivals: List<Chain>, index: Int, side: Side) -> F64 {
+// The lowest or highest plausible x for a knot. `reached` has the chains at the edges so far. They
+// only get a second search, since starting from them could miss what the rivals lead to.
+fn Profile.knot_edge(self, edit reached: List<Chain>, index: Int, side: Side) -> F64 {
+  proved require 0 <= index < @best.knots.size
+  proved require every rival in reached { is_rival(@model, rival, @best) }
+  claim every rival in reached { is_rival(@model, rival, @best) }
+  claim @is_toward(side, index, result)
+
+  earlier_count = reached.size
+  edge = @edge_from(@knot_rivals, edit reached, index, side)
+
+  // A chain that has moved the knot may lead past the edge by another way, even from a gap short.
+  last_split = reached[reached.size - 1].knots[index].split
+  ahead = reached[..earlier_count].filter(chain => {
+    split = chain.knots[index].split
+    side.sign * (split - @best.knots[index].split) > 1 and side.sign * (split - last_split) >= -1
+  })
+
+  if ahead.is_empty() { return edge }
+  second = @edge_from(ahead, edit reached, index, side)
+  if side.is_beyond(second, edge) { second } else { edge }
+}
+
+// Takes a knot as far as is plausible, from the farthest of some rivals. There may be implausible
+// places on the way there.
+fn Profile.edge_from(
+  self,
+  rivals: [Chain],
+  edit reached: List<Chain>,
+  index: Int,
+  side: Side,
+) -> F64 {
   proved require 0 <= index < @best.knots.size
   proved require every rival in rivals { is_rival(@model, rival, @best) }
-  claim every rival in rivals { is_rival(@model, rival, @best) }
+  proved require every rival in reached { is_rival(@model, rival, @best) }
+  claim reached.size > (old reached).size
+    and every rival in reached { is_rival(@model, rival, @best) }
   claim @is_toward(side, index, result)
 
   xs = @model.inputs.xs
@@ -211,7 +242,7 @@ fn Profile.knot_edge(self, edit rivals: List<Chain>, index: Int, side: Side) -> 
     edge = @bisect(:knot(index), @best.knots[index].x, edit inside, near.x, far.x)
   }
 
-  rivals.push(inside)
+  reached.push(inside)
   edge
 }
 

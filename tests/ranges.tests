@@ -364,3 +364,9 @@ test "a bend's range goes at least as far as its neighbor's could push it" {
   expect ranges.size >= 2
   expect ranges.map(range => range.low).is_sorted() and ranges.map(range => range.high).is_sorted()
 }
+
+test "a fit that was found for one edge doesn't lead the search for another astray" {
+  trial = Trial(samples.year(8965), Flats {}, 2, 3, 0.0)
+  expect trial.found.bends.size == 3
+  check_bend_edges(trial)
+}
