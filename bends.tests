@@ -152,6 +152,18 @@ test "xs that can't be told apart beside the largest are refused" {
   expect fit([-1e-300, 0.0, 1.0, 1e300].map(x => Point { x, y: x })) fails :too_extreme
 }
 
+// The first once got a flat segment that rose by 9, and the second one whose slope belied its ends.
+test "segments that come apart by underflow are refused" {
+  (xs, weights) = each(
+    ([-3.0, 0.1, 1.0, 2.0, 3.0, 1e160], [1.0, 1e9, 1.0, 1.0, 1.0, 1.0]),
+    ([0.0, 1.0, 2.0, 3.0, 4.0, 5.0], [1.0, 1.7e308, 0.1, 0.1, 0.1, 0.0]),
+  )
+
+  ys = [0.0, 0.0, 1.0, 9.0, 9.0, 9.0]
+  points = List.filled_by(6, i => Point { x: xs[i], y: ys[i], weight: weights[i] })
+  expect fit(points, Options { flat_last: true, min_inputs: 2 }) fails :too_extreme
+}
+
 test "weights that underflow don't disturb the fit" {
   points = samples.along(30, 1.0, 3, hockey_stick)
   found = fit(points + List.filled_by(5, i => Point { x: F64(40 + i), y: 0.0, weight: 5e-324 }))

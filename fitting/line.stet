@@ -57,6 +57,17 @@ pub fn Line.with_slope(self, fixed: F64?) -> Line {
 
 pub fn Line.height_at(self, x: F64) -> F64 { @mean_y + @slope * (x - @mean_x) }
 
+// Whether two lines agree at x, but for rounding. Those that were joined there do, unless a weight
+// or a squared run has underflowed, which leaves an anchor with no pull.
+pub fn Line.meets(self, other: Line, x: F64) -> Bool {
+  (@height_at(x) - other.height_at(x)).abs() <= @slack_at(x) + other.slack_at(x)
+}
+
+// Far more than rounding moves the height at x, where the ys are scaled to within -1..1.
+fn Line.slack_at(self, x: F64) -> F64 {
+  1e-9 * (1.0 + @mean_y.abs() + @slope.abs() * (x.abs() + @mean_x.abs()))
+}
+
 // Forcing the line's height at x to move by d adds d² / variance to its error.
 fn Line.variance_at(self, x: F64) -> F64 { 1.0 / @weight + (x - @mean_x) * (x - @mean_x) / @spread }
 

@@ -37,6 +37,8 @@ pub fn corners(model: Model, chain: Chain) -> List<Corner> {
       if model.is_flat(k, count) { found[k].y == found[k + 1].y }
     }
 
+    if i < count and not line.meets(lines[i + 1], chain.knots[i].x) { fail Problem.too_extreme }
+
     // Two lines agree at their knot but for rounding, which moves the flatter one's height less.
     flatter = if i == count or line.slope.abs() <= lines[i + 1].slope.abs() { i } else { i + 1 }
     x = if i < count { chain.knots[i].x } else { inputs.xs[inputs.count() - 1] }
