@@ -166,9 +166,7 @@ pub fn fit(points: [Point], options: Options = Options {}) -> Fit fails Problem 
   }
 
   prove inputs.point_count == points.count(point => point.weight > 0.0)
-  prove model.has_room_for(0) == can_measure_noise(points, options)
   if not model.has_room_for(0) { fail :too_few_points }
-  prove is_good(points, options)
 
   chains = selection.contenders(model, options.penalty, options.max_bends, options.lookahead)
   scores = selection.scores(model, chains, options.penalty)

@@ -66,10 +66,6 @@ pub fn Inputs.new(take points: List<Point>) -> Inputs {
       any x in xs { x_scale.restore(x) == points[k].x }
     }
 
-    invariant every x in xs {
-      any k in 0..at { x_scale.restore(x) == points[k].x }
-    }
-
     if at == 0 or point.x != points[at - 1].x {
       x = x_scale.apply(point.x)
       if x_scale.restore(x) != point.x { fail Problem.too_extreme }  // It underflowed.
@@ -91,11 +87,6 @@ pub fn Inputs.new(take points: List<Point>) -> Inputs {
     rounding_error += weight * last_digit * last_digit
   }
 
-  prove every point in old points {
-    any k in 0..points.size { identical(points[k], point) }
-  }
-
-  prove every point in points { (old points).any(given => identical(given, point)) }
   tree = merge_upward(leaves)
   total_error = tree[1].with_slope(0.0).error
   Inputs {

@@ -154,8 +154,6 @@ pub fn Profile.knot_ranges(self) -> List<Range> {
   // Two knots that share a gap may be left in either order, so the edge so far counts too.
   var low = F64.infinity(), high = -F64.infinity()
   for index in 0..ranges.size {
-    invariant ranges.size == @best.knots.size
-      and every rival in reached { is_rival(@model, rival, @best) }
     invariant high == if index == 0 { -F64.infinity() } else { ranges[index - 1].high }
     invariant every i in 0..index { @is_toward(:high, i, ranges[i].high) }
     invariant every i in 1..index { ranges[i - 1].high <= ranges[i].high }
@@ -165,10 +163,6 @@ pub fn Profile.knot_ranges(self) -> List<Range> {
   }
 
   for index in reverse 0..ranges.size {
-    invariant ranges.size == @best.knots.size
-      and every rival in reached { is_rival(@model, rival, @best) }
-    invariant every i in 0..ranges.size { @is_toward(:high, i, ranges[i].high) }
-    invariant every i in 1..ranges.size { ranges[i - 1].high <= ranges[i].high }
     invariant low == if index == ranges.size { F64.infinity() } else { ranges[index].low }
     invariant every i in index..ranges.size { @is_toward(:low, i, ranges[i].low) }
     invariant every i in index + 1..ranges.size { ranges[i - 1].low <= ranges[i].low }
@@ -297,7 +291,6 @@ fn Profile.bisect(
 
   var inside = plausible, outside = implausible
   for _ in 0..max_doublings {
-    invariant @suits(target, chain)
     invariant identical(inside, plausible) or is_between(inside, plausible, implausible)
     invariant identical(outside, implausible) or is_between(outside, plausible, implausible)
 

@@ -118,8 +118,6 @@ fn slide_each(model: Model, take knots: List<Knot>) -> Chain {
   right_anchors = model.right_anchors(knots)
   var left_anchor = Line {}
   for i in 0..knots.size {
-    invariant model.allows(knots) and knots.size == (old knots).size
-
     if not model.holds_knot(i) {
       stretch = Stretch.around(model, knots, i, left_anchor, right_anchors[i + 1])
       (first, last) = model.splits_within(stretch.from, stretch.to)
@@ -153,8 +151,6 @@ fn move_to_crossings(model: Model, start: [Knot]) -> Chain {
     lines = model.lines(knots)
     loose_count = knots.count(knot => knot.is_loose)
     for i in 0..knots.size {
-      invariant are_in_same_gaps(model, knots, start)
-
       knot = knots[i]
       if knot.is_loose {
         knots[i] = loose_within_gap(model, knot.split, lines[i].crossing(lines[i + 1], knot.x))

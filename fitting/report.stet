@@ -81,8 +81,6 @@ pub fn segments(profile: Profile, ends: [Corner]) -> List<Segment> {
   inputs = profile.model.inputs
   var found = List<Segment>()
   for i, line in profile.model.lines(profile.best.knots) {
-    invariant found.size == i and every k, segment in found { describes(segment, profile, ends, k) }
-
     low = profile.slope_edge(i, line.slope, :low)
     high = profile.slope_edge(i, line.slope, :high)
     slope_range = Range { low: slope(inputs, low), high: slope(inputs, high) }

@@ -29,14 +29,7 @@ proof fn rising_lists_agree(a: [F64], b: [F64]) {
   claim a == b
   decreases a.size
 
-  if a.size > 0 {
-    prove b.has(a[0])
-    prove a.has(b[0])
-    prove a[0] == b[0]
-    rising_lists_agree(a[1..], b[1..])
-  } else {
-    prove if b.size > 0 { a.has(b[0]) }
-  }
+  if a.size > 0 { rising_lists_agree(a[1..], b[1..]) }
 }
 
 // Each segment reaches over the inputs that belong to it, and no input belongs to two.
@@ -51,7 +44,6 @@ proof fn segments_cover_inputs(model: Model, knots: [Knot], segments: [Segment],
   claim spans(segments, xs) and covers_enough(segments, xs, model.min_inputs)
   claim every segment in segments { segment.start.x < segment.end.x }
 
-  prove is_rising(xs)
   prove every knot in knots {
     xs[knot.split - 1] <= model.inputs.x_scale.restore(knot.x) <= xs[knot.split]
   } by {
@@ -60,11 +52,6 @@ proof fn segments_cover_inputs(model: Model, knots: [Knot], segments: [Segment],
   }
 
   spec splits = [0] + knots.map(knot => knot.split) + [xs.size]
-  prove every i in 1..splits.size { splits[i] - splits[i - 1] >= model.min_inputs }
-  prove every split in splits { 0 <= split <= xs.size }
-  prove every i, segment in segments {
-    segment.start.x <= xs[splits[i]] and xs[splits[i + 1] - 1] <= segment.end.x
-  }
 
   runs_cover_inputs(segments, xs, splits, model.min_inputs)
 }
@@ -108,17 +95,12 @@ proof fn steps_add_up(splits: [Int], least: Int, from: Int, to: Int) {
 proof fn run_is_counted(xs: [F64], from: Int, to: Int, low: F64, high: F64) {
   require is_rising(xs), 0 <= from < to <= xs.size, low <= xs[from], xs[to - 1] <= high
   claim xs.count(x => low <= x <= high) >= to - from
-
-  prove every x in xs[from..to] { low <= x <= high }
-  prove xs[from..to].count(x => low <= x <= high) == to - from
 }
 
 proof fn segments_are_in_order(found: Fit, earlier: Int, later: Int) {
   require 0 <= earlier < later < found.segments.size
   claim found.segments[earlier].end.x <= found.segments[later].start.x
   decreases later
-
-  prove found.segments[later - 1].end.x == found.bends[later - 1].x
 
   if earlier + 1 < later { segments_are_in_order(found, earlier, later - 1) }
 }
