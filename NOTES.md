@@ -2,6 +2,7 @@
 
 ## Open questions
 - **What if a slope's range is too wide for a float?** Ranges have to be finite, and widening them wasn't meant to change any refusal. The two clash where a slope on two inputs could pass 1e308. We refuse that as `too_extreme`, like any other number that a float can't hold, and don't cut the range short.
+- **Should ranges search harder with several bends, at a cost in time?** The search is local, so a range can leave out a plausible fit that it didn't find. README.md has the rates. We take rule 8 to forbid only a stop that the minimum causes, and keep the speed.
 
 ## Rules that must always hold
 1. Neighboring segments always meet.
@@ -17,6 +18,8 @@
 - An input that's exactly at a bend counts toward the minimum of only one of its two segments.
 - With no bends, the one segment is both first and last, so either flat limit makes the whole fit a constant.
 - Each point of positive weight is one observation, whatever its weight. Multiplying all weights by one number changes only `noise`.
+- The bends' ranges are in the order of the bends, at both edges, though they may overlap.
+- A fit whose lines come apart by underflow is refused as `too_extreme`. We have only seen that with xs or weights some 150 powers of ten apart, or more.
 - A fit has to leave at least one degree of freedom, to measure the noise by.
 - Where the plausible values for a bend or a slope form separate stretches, its range spans all that were found.
 - Residuals that are within the last digit of y, or under 1e-10 of its standard deviation, count as rounding. No bend is added to remove them, and ranges allow for at least that much noise.

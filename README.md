@@ -1,7 +1,7 @@
 # bends
 A Stet package that fits connected straight segments to weighted points. It finds where they bend, decides how many bends the data can support, and gives a plausible range for each bend and slope.
 
-Add it to your project with `stet add PATH_TO_THIS_FOLDER local/bends`.
+Add it to your project with `stet add PATH_TO_THIS_FOLDER local/bends`. That takes a minute or two, as it proves again that the package can't panic.
 
 ```stet
 import local/bends { Options, Point }
@@ -48,17 +48,27 @@ It fails with a `Problem` for a number that isn't finite, a negative weight, a b
 - **The search.** The fit is weighted least squares. A single bend is the best there is, on or between the points. Several are placed by a coarse scan and then refined, which isn't exhaustive: it matched a full search on over 99% of small random samples.
 - **The score** for n points is `n ln(variance / variance with no bends) + penalty × bends × ln(n)`, where a variance is the weighted squared error per degree of freedom. A noisy straight line got a false bend in about 8% of trials with 12 points, 4% with 30, and under 1% with 100.
 - **A range** spans the values that, with all else refitted, an F test against the returned fit can't reject. The refits have as many bends and the same flat limits, but `min_inputs` doesn't bind them. For a bend's range, their bends need only be in order and within the data. For a slope's, each segment has to cover two distinct xs, which keeps the range finite. So a true slope that rests on fewer than two inputs may lie outside its range.
-- **With several bends, that refitting is a local search too.** On twelve points, some range fell short of a full search's in under 1% of years of bills with two bends. For ragged samples it was about 2% with two bends, and 8% with three.
+- **With several bends, that refitting is a local search too.** On twelve points, some range fell short of a full search's in under 1% of years of bills with two bends. For ragged samples it was about 2% with two bends, and 8% with three. In longer data, a range left out a distant plausible fit in about 2% of samples with two faint bends in 120 points, and 3% to 7% with three or four bends and a stray point. That rose to 15% for two bends that a `penalty` of 0 put in bare noise.
 - **How often ranges hold the truth.** In trials, 95% ranges did about 95% of the time for one clear bend, and about 91% for a faint one or for two. On twelve monthly bills with two bends 3 to 8 degrees apart, they held each true bend, and the flat middle's slope, about 97% of the time with noise of 1, and 92% with noise of 3. Those bills rose from 100 by 6 or 8 a degree, and only the years that got two bends are counted, which were 83% and 65% of 2,000. Ranges take the number of bends as known and the noise as independent. Readings that drift together will give too many bends, and ranges that are too narrow.
 - **Time.** With one or two bends, 365 points take about 0.06 s, 100,000 take 1 s, and a million take 5 s and 220 MB. Time grows faster than the number of bends, and 30 in 2,000 points take about 10 s. So set `max_bends` for a smooth curve with little noise, where each further bend helps.
 
 ## What's checked
+**Proved,** for any points and options:
+- The package never panics, and every call finishes. Running out of memory isn't covered, and nor is how long a call takes.
+- Bad input is refused. Good input gets a fit or is refused as `too_extreme`, and every other refusal gives a true reason. Input is good if the options are in range, the numbers are finite, no weight is negative, and there are `min_inputs` distinct xs and a point to spare for the noise. That ordinary numbers are never `too_extreme` is only tested.
+
 **Proved,** of every fit that's returned:
-- Neighboring segments share their end exactly, and the bend is there.
+- The segments run from the smallest x of positive weight to the largest. Neighbors share their end exactly, the bend is there, and `predict` passes through each end.
+- Each segment has at least `min_inputs` distinct xs of its own. One that's right at a bend counts for only one side.
+- A segment that was asked to be flat has ends of one height, a slope of 0 and a slope's range of just 0.
+- Every number is finite, and each range holds its estimate. The bends' ranges are within the data, and neither edge of one is left of the same edge of the one before. How wide a range should be is only tested.
+- A bend is marked as poorly located exactly when its range reaches an end of the data.
 - The score for its number of bends is below each score for fewer, and no higher than any that was tried for more. That the scores are worked out rightly is only tested.
-- A bend is marked as poorly located exactly when its range reaches the start of the first segment or the end of the last. That those are the ends of the data is only tested.
-- It has at most `max_bends` bends, and none of its points had a NaN, an infinity or a negative weight.
+- It has at most `max_bends` bends.
 
-**Checked on every call:** each segment covers at least `min_inputs` distinct xs, and the corners, slopes, slopes' ranges, scores and noise are finite.
+**Checked on every call:** that no number of the fit has overflowed, and that the two fitted lines at each bend agree but for rounding. If not, the fit is refused as `too_extreme`.
 
-**Only tested:** that good input gets a fit, that flat segments are flat, that a range holds its estimate, that a bend's range is finite and never stops just for `min_inputs`, and all the numbers. Slopes, positions, scores and the edges of ranges are compared with a plain regression and a full search (tests/plain.tests). test/statistics.stet counts false bends, and how often ranges hold the truth.
+**Only tested:** that the numbers are right. No proof says that the fit is the least-squares one, that a slope matches its segment's ends, or that a range spans what's plausible and never stops just for `min_inputs`.
+- Slopes, positions, scores and the edges of ranges are compared with a plain regression and a full search (tests/plain.tests).
+- Bends' ranges get that full search on up to 120 points with one or two bends, and on twelve with three. With four or five bends, on 15 to 18 points, they're mostly compared with the fits that bend at inputs. Slopes' ranges get it only on small samples.
+- test/statistics.stet counts false bends, and how often ranges hold the truth.
