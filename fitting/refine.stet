@@ -19,14 +19,24 @@ pub fn refine(model: Model, take start: Chain) -> Chain {
   proved require model.min_inputs >= 1 and model.allows(start.knots)
   claim model.allows(result.knots) and result.knots.size == (old start).knots.size
 
-  until_settled(polish(model, start), (edit chain) => {
+  var chain = polish(model, start)
+  for _ in 0..max_rounds {
+    invariant model.allows(chain.knots) and chain.knots.size == (old start).knots.size
+
+    error_before = chain.error
     for i in 0..chain.knots.size {
+      invariant model.allows(chain.knots) and chain.knots.size == (old start).knots.size
+
       // Two knots may straddle one true bend, so the others settle before this one goes back in.
       others = polish(model, model.chain(chain.knots_without(i)))
       moved = scan.add_knot(model, others.knots) else continue
       if moved.error < chain.error { chain = polish(model, moved) }
     }
-  })
+
+    if has_settled(error_before, chain.error) { break }
+  }
+
+  chain
 }
 
 // Refines a chain only by moves whose cost hardly grows with the data.
@@ -34,11 +44,18 @@ pub fn polish(model: Model, take start: Chain) -> Chain {
   proved require model.allows(start.knots)
   claim model.allows(result.knots) and result.knots.size == (old start).knots.size
 
-  until_settled(start, (edit chain) => {
+  var chain = start
+  for _ in 0..max_rounds {
+    invariant model.allows(chain.knots) and chain.knots.size == (old start).knots.size
+
+    error_before = chain.error
     shift_together(model, edit chain)
     chain.keep_better(slide_each(model, chain.knots))
     chain.keep_better(move_to_crossings(model, chain.knots))
-  })
+    if has_settled(error_before, chain.error) { break }
+  }
+
+  chain
 }
 
 // Tries each of the knots from..to in the gaps next to its own, with the others following it. The
@@ -48,28 +65,35 @@ pub fn hop_gaps(model: Model, take start: Chain, from: Int, to: Int) -> Chain {
   proved require model.allows(start.knots) and 0 <= from and to <= start.knots.size
   claim model.allows(result.knots) and result.knots.size == (old start).knots.size
 
-  until_settled(start, (edit chain) => {
+  var chain = start
+  for _ in 0..max_rounds {
+    invariant model.allows(chain.knots) and chain.knots.size == (old start).knots.size
+
+    error_before = chain.error
     for i in from..to {
+      invariant model.allows(chain.knots) and chain.knots.size == (old start).knots.size
+
       if model.holds_gap(i) { continue }
       var knots = copy chain.knots
       (first, last) = model.splits_within(model.span(knots, i).0, model.span(knots, i + 1).1)
       for split in [knots[i].split - 1, knots[i].split + 1] {
+        invariant model.allows(chain.knots) and chain.knots.size == (old start).knots.size
+        invariant model.allows(knots) and knots.size == chain.knots.size
+
         if not (first <= split <= last) { continue }
         knots[i] = model.middle_of_gap(split)
         chain.keep_better(move_to_crossings(model, knots))
       }
     }
-  })
-}
 
-fn until_settled(take chain: Chain, round: fn(edit Chain)) -> Chain {
-  for _ in 0..max_rounds {
-    target = chain.error * (1.0 - least_gain)
-    round(edit chain)
-    if not (chain.error < target) { break }
+    if has_settled(error_before, chain.error) { break }
   }
 
   chain
+}
+
+fn has_settled(error_before: F64, error: F64) -> Bool {
+  not (error < error_before * (1.0 - least_gain))
 }
 
 // Tries the knots a stride to the left or right in every combination, with ever shorter strides.
@@ -82,8 +106,15 @@ fn shift_together(model: Model, edit chain: Chain) {
 
   var stride = model.inputs.count() / (2 * chain.knots.size)
   while stride > 0 {
+    invariant model.allows(chain.knots) and chain.knots.size == (old chain).knots.size
+
     candidates = List.filled_by(chain.knots.size, i => shifts(model, chain, i, stride))
-    for shifted in combine.best_chains(model, candidates) { chain.keep_better(shifted) }
+    for shifted in combine.best_chains(model, candidates) {
+      invariant model.allows(chain.knots) and chain.knots.size == (old chain).knots.size
+
+      chain.keep_better(shifted)
+    }
+
     stride /= 2
   }
 }
