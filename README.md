@@ -1,7 +1,7 @@
 # bends
 A Stet package that fits connected straight segments to weighted points. It finds where they bend, decides how many bends the data can support, and gives a plausible range for each bend and slope.
 
-Add it to your project with `stet add PATH_TO_THIS_FOLDER local/bends`. That takes a minute or two, as it proves again that the package can't panic.
+Add it to your project with `stet add PATH_TO_THIS_FOLDER local/bends`. That can take a minute, as it proves again that the package can't panic.
 
 ```stet
 import local/bends { Options, Point }
