@@ -370,3 +370,11 @@ test "a fit that was found for one edge doesn't lead the search for another astr
   expect trial.found.bends.size == 3
   check_bend_edges(trial)
 }
+
+test "a slope's range takes in a rise that's only plausible with the bend at the far end of a gap" {
+  xs = [10.0, 11.0, 21.0, 22.0, 32.0, 33.0, 43.0, 44.0, 54.0, 55.0]
+  ys = [94.0, 107.0, 119.0, 110.0, 103.0, 109.0, 85.0, 106.0, 81.0, 98.0]
+  trial = Trial(List.filled_by(10, i => Point { x: xs[i], y: ys[i] }), Flats {}, 2, 1, 0.0)
+  expect trial.slope_misfit(1, 12.0) < 1.0
+  expect trial.found.segments[1].slope_range.has(12.0)
+}
