@@ -3,10 +3,10 @@ import ../fitting/student
 import ./plain { Flats, HeldSlope }
 import ./samples
 
-// The most error that a plausible fit may have, at 95% confidence.
-fn error_limit(points: [Point], found: Fit, flats: Flats) -> F64 {
+// The most error that a plausible fit may have.
+fn error_limit(points: [Point], found: Fit, flats: Flats, confidence: F64 = 0.95) -> F64 {
   places = found.bends.map(bend => bend.x)
-  t = student.critical_value(0.95, plain.degrees_of_freedom(points, places.size, flats))
+  t = student.critical_value(confidence, plain.degrees_of_freedom(points, places.size, flats))
   plain.fit_at(points, places, flats).error + t * t * plain.variance(points, places, flats)
 }
 
@@ -130,6 +130,7 @@ fn Trial.new(
   min_inputs: Int,
   max_bends: Int,
   penalty: F64 = 2.0,
+  confidence: F64 = 0.95,
 ) -> Trial {
   options = Options {
     flat_first: flats.first,
@@ -138,10 +139,11 @@ fn Trial.new(
     max_bends,
     lookahead: max(4, max_bends),
     penalty,
+    confidence,
   }
 
   found = fit(points, options)
-  Trial { points, flats, found, limit: error_limit(points, found, flats) }
+  Trial { points, flats, found, limit: error_limit(points, found, flats, confidence) }
 }
 
 // The least error with a bend at x, as a share of the most that's plausible.
@@ -377,4 +379,49 @@ test "a slope's range takes in a rise that's only plausible with the bend at the
   trial = Trial(List.filled_by(10, i => Point { x: xs[i], y: ys[i] }), Flats {}, 2, 1, 0.0)
   expect trial.slope_misfit(1, 12.0) < 1.0
   expect trial.found.segments[1].slope_range.has(12.0)
+}
+
+// Walks a lone bend through each gap that leaves two inputs on both sides. With the bend still, the
+// plausible slopes are one stretch, so it's in a range if its middle is and it crosses neither
+// edge.
+fn check_lone_slopes(trial: Trial) {
+  if trial.found.bends.size != 1 { return }
+
+  xs = plain.distinct_xs(trial.points)
+  for gap in 2..xs.size - 1 {
+    for step in 0..=6 {
+      x = xs[gap - 1] + F64(step) / 6.0 * (xs[gap] - xs[gap - 1])
+      best = plain.fit_at(trial.points, [x], trial.flats)
+      if best.error > 0.9999 * trial.limit { continue }
+
+      for index, segment in trial.found.segments {
+        Range { low, high } = segment.slope_range
+        expect segment.slope_range.has(best.coefficients[index])
+        if low == high { continue }
+        for slope in [low, high] {
+          held = HeldSlope { segment: index, slope }
+          expect plain.fit_at(trial.points, [x], trial.flats, held).error > 0.9999 * trial.limit
+        }
+      }
+    }
+  }
+}
+
+// In a wide gap, a bend may be plausible at both ends, with quite different slopes at each.
+test "with a lone bend, a slope's range holds what's plausible anywhere in a gap" {
+  set_time_limit(120s)
+  confidence = each(0.8, 0.95)
+  for seed in 0..1000 {
+    flats = Flats { first: seed % 7 == 0, last: seed % 11 == 0 }
+    points = samples.paired_noise(8 + seed % 5, seed)
+    check_lone_slopes(Trial(points, flats, 2 + seed % 3, 1, 0.0, confidence))
+  }
+}
+
+test "with a lone bend in long data, a slope's range leaves nothing out" (
+  seed: u32,
+  flats: Flats,
+  min_inputs: MinInputs,
+) {
+  check_lone_slopes(Trial(samples.paired_noise(30 + seed % 60, seed), flats, min_inputs, 1, 0.0))
 }

@@ -61,3 +61,9 @@ pub fn abrupt(count: Size, seed: Int) -> List<Point> {
   slope = if rng.chance(0.5) { 0.0 } else { rng.normal() }
   along(count, 1.0, seed, x => slope * x + if start <= x <= end { 20.0 } else { 0.0 })
 }
+
+// Bare noise, at xs that come in close pairs with wide gaps between.
+pub fn paired_noise(count: Size, seed: Int) -> List<Point> {
+  var rng = random.new(seed)
+  List.filled_by(count, i => Point { x: F64(11 * (i / 2) + i % 2), y: rng.normal() })
+}
