@@ -70,5 +70,5 @@ It fails with a `Problem` for a number that isn't finite, a negative weight, a b
 
 **Only tested:** that the numbers are right. No proof says that the fit is the least-squares one, that a slope matches its segment's ends, or that a range spans what's plausible and never stops just for `min_inputs`.
 - Slopes, positions, scores and the edges of ranges are compared with a plain regression and a full search (tests/plain.tests).
-- Bends' ranges get that full search on up to 120 points with one or two bends, and on twelve with three. With four or five bends, on 15 to 18 points, they're mostly compared with the fits that bend at inputs. Slopes' ranges get it only on small samples.
+- Bends' ranges get that full search on up to 120 points with one or two bends, and on twelve with three. With four or five bends, on 15 to 18 points, they're mostly compared with the fits that bend at inputs. Slopes' ranges get it on small samples, and with one bend are checked gap by gap on up to 90 points.
 - test/statistics.stet counts false bends, and how often ranges hold the truth.

@@ -6,6 +6,7 @@
 // refits here don't either.
 
 import ../bends { Range }
+import ./line { Line }
 import ./model { Chain, Knot, Model }
 import ./refine { hop_gaps, polish }
 import ./scan { Stretch }
@@ -273,7 +274,43 @@ pub fn Profile.slope_edge(self, segment: Int, estimate: F64, side: Side) -> F64 
     edge = @bisect(:slope(segment), estimate, edit chain, edge, edge + step)
   }
 
+  for index in max(0, segment - 1)..min(segment + 1, @best.knots.size) {
+    invariant not side.is_beyond(estimate, edge)
+
+    edge = @widened_by_knot(edge, index, segment, side)
+  }
+
   edge
+}
+
+// Moves a slope's edge out to the farthest slope that's plausible with one end of the segment
+// anywhere at all, and the other knots still. So with a lone knot, the edge is exact.
+fn Profile.widened_by_knot(self, edge: F64, index: Int, segment: Int, side: Side) -> F64 {
+  proved require 0 <= index < @best.knots.size and index <= segment <= index + 1
+  claim identical(result, edge) or side.is_beyond(result, edge)
+
+  xs = @model.inputs.xs
+  var farthest = edge, knots = @best.knots
+  for place in @places_alone(for_slopes(@model), @best.knots, index) {
+    // No join in this gap lets the segment tilt more than having none does.
+    knots[index] = Knot { ..place, is_loose: true }
+    bound = @tilt(knots, segment, side) else continue
+    if not side.is_beyond(bound, farthest) { continue }
+
+    // For any one slope, the best join is where the lines cross or at an end of the gap. That
+    // needn't be near the best join for other slopes.
+    lines = @model.lines(knots)
+    neighbor = lines[if segment == index { index + 1 } else { index }]
+    crossing = Line { ..lines[segment], slope: bound }.crossing(neighbor, place.x)
+    for x in [xs[place.split - 1], crossing, xs[place.split]] {
+      knots[index] = @model.knot_near(place.split, x)
+      if @tilt(knots, segment, side) is some(slope) and side.is_beyond(slope, farthest) {
+        farthest = slope
+      }
+    }
+  }
+
+  farthest
 }
 
 // Narrows the step from a plausible value to one that isn't, and returns its plausible end.
