@@ -254,3 +254,8 @@ test "good input of ordinary numbers always gets a fit" (
 
   expect plain.has_enough_inputs(fit(points, options).segments, points, min_inputs)
 }
+
+test "a steady count against timestamps gets no bend" {
+  points = List.filled_by(48, i => Point { x: 1.7e9 + F64(i) / 100.0, y: F64(i) })
+  expect fit(points).bends.size == 0
+}
