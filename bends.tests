@@ -259,3 +259,22 @@ test "a steady count against timestamps gets no bend" {
   points = List.filled_by(48, i => Point { x: 1.7e9 + F64(i) / 100.0, y: F64(i) })
   expect fit(points).bends.size == 0
 }
+
+// The ys are worked out before the xs are moved, so the xs' rounding is all that's off the line.
+test "exact points keep their bends and no others, however their xs are rounded" (seed: u32) {
+  var rng = random.new(seed)
+  start = each(2020.0, 2460000.5, 1.7e9, -1e11)
+  step = 1.0 / F64(3 + rng.below(1000))
+  count = 24 + rng.below(40)
+  first = 3.1 + 6.8 * rng.float()
+  places = [first, first + 3.0 + 7.0 * rng.float()][..seed % 3]
+  points = List.filled_by(count, i => {
+    at = F64(i)
+    y = if places is [low, high] { at.clamp(low, high) } else { max(at, places.first() else 0.0) }
+    Point { x: start + step * at, y, weight: 0.5 + rng.float() }
+  })
+
+  found = fit(points)
+  expect found.bends.size == places.size
+  for i, bend in found.bends { expect bend.x.is_near(start + step * places[i], 0.1 * step) }
+}
