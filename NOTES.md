@@ -22,5 +22,5 @@
 - A fit whose lines come apart by underflow is refused as `too_extreme`. We have only seen that with xs or weights some 150 powers of ten apart, or more.
 - A fit has to leave at least one degree of freedom, to measure the noise by.
 - Where the plausible values for a bend or a slope form separate stretches, its range spans all that were found.
-- Residuals that are within the last digit of y, or under 1e-10 of its standard deviation, count as rounding. No bend is added to remove them, and ranges allow for at least that much noise.
+- Residuals count as rounding if they're within the last digit of y, or the line's rise over the last digit of x, or under 1e-10 of y's standard deviation. That's judged for all the points together, by weight. No bend is added to remove them, and ranges allow for at least that much noise.
 - The order of the points doesn't change the result, even in its last digit.

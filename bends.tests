@@ -278,3 +278,28 @@ test "exact points keep their bends and no others, however their xs are rounded"
   expect found.bends.size == places.size
   for i, bend in found.bends { expect bend.x.is_near(start + step * places[i], 0.1 * step) }
 }
+
+test "a step, a heavy point and xs that nearly tie don't pass real noise off as rounding" {
+  // An offset that doesn't round the xs, but leaves this as their last digit.
+  digit = 1.0 / 4096.0
+  offset = 1.99 * 2.0.powi(40)
+
+  others: List<Point> = each(
+    List.filled_by(5, i => Point { x: 29.0 + digit + F64(i), y: 1000.0 }),
+    [Point { x: 20.0, y: hockey_stick(20.0), weight: 1e12 }],
+    List
+      .filled_by(8, i => {
+        again = samples.along(30, 1.0, 4 + i, hockey_stick)
+        again.map(point => Point { ..point, x: point.x + F64(i + 1) * digit })
+      })
+      .flat_map(again => again),
+  )
+
+  points = samples.along(30, 1.0, 3, hockey_stick) + others
+  options = Options { min_inputs: 2, max_bends: 3 }
+  near = fit(points, options)
+  far = fit(points.map(point => Point { ..point, x: point.x + offset }), options)
+  count = near.bends.size
+  expect count > 0 and far.bends.size == count
+  expect far.scores[count].is_near(near.scores[count], 1e-6)
+}

@@ -95,13 +95,37 @@ pub fn Inputs.new(take points: List<Point>) -> Inputs {
     error_floor: if total_error == 0.0 {
       F64.smallest_normal()
     } else {
-      rounding_error + total_error * resolution * resolution
+      rounding_error + x_rounding_error(xs, leaves, x_scale) + total_error * resolution * resolution
     },
     x_scale,
     y_scale,
     weight_scale,
     tree,
   }
+}
+
+// The error that rounding the xs could leave, since a line rises a little over the last digit of x.
+// That matters for xs such as timestamps, which are large beside their gaps.
+fn x_rounding_error(xs: [F64], leaves: [Line], x_scale: Scale) -> F64 {
+  proved require leaves.size == xs.size
+
+  var error = 0.0
+  for i in 1..xs.size - 1 {
+    last_digit = x_scale.apply_distance(x_scale.restore(xs[i]).abs() * F64.epsilon())
+
+    // Taking the least of both sides keeps a step or one heavy point from passing real noise off as
+    // rounding. So does counting inputs that nearly tie as a few digits apart.
+    var rise = F64.infinity(), weight = leaves[i].weight
+    for neighbor in [i - 1, i + 1] {
+      run = max((xs[neighbor] - xs[i]).abs(), 4.0 * last_digit)
+      rise = min(rise, (leaves[neighbor].mean_y - leaves[i].mean_y).abs() * (last_digit / run))
+      weight = min(weight, leaves[neighbor].weight)
+    }
+
+    error += weight * rise * rise
+  }
+
+  error
 }
 
 fn merge_upward(leaves: [Line]) -> List<Line> {
