@@ -303,3 +303,9 @@ test "a step, a heavy point and xs that nearly tie don't pass real noise off as 
   expect count > 0 and far.bends.size == count
   expect far.scores[count].is_near(near.scores[count], 1e-6)
 }
+
+test "tiny weights don't make the noise 0" {
+  points = samples.along(30, 1e-8, 1, x => x)
+  light = fit(points.map(point => Point { ..point, weight: 1e-306 }))
+  expect (light.noise * 1e153).is_near(fit(points).noise, 1e-12)
+}
