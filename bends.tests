@@ -309,3 +309,19 @@ test "tiny weights don't make the noise 0" {
   light = fit(points.map(point => Point { ..point, weight: 1e-306 }))
   expect (light.noise * 1e153).is_near(fit(points).noise, 1e-12)
 }
+
+// Powers of four, and weights of few digits, leave nothing to be rounded.
+test "weights of any size give the same fit, and a noise that grows as their root" (seed: u32) {
+  var rng = random.new(seed)
+  power = each(-537, -530, -505, rng.below(1048) - 537, 511)
+  noise = [1e-7, 0.1, 100.0][seed % 3]
+  points = samples
+    .along(9, noise, seed, x => max(x, 4.5))
+    .map(point => { Point { ..point, weight: F64(1 + rng.below(3)) } })
+
+  usual = fit(points)
+  scaled = fit(points.map(point => Point { ..point, weight: point.weight.ldexp(2 * power) }))
+  expect scaled.noise == usual.noise.ldexp(power)
+  expect (scaled.segments, scaled.bends, scaled.scores)
+    == (usual.segments, usual.bends, usual.scores)
+}
