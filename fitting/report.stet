@@ -156,7 +156,7 @@ pub fn noise(model: Model, chain: Chain) -> F64 {
   claim if succeeds { result.is_finite() and result >= 0.0 }
 
   variance = chain.error / F64(model.degrees_of_freedom(chain.knots.size))
-  finite(model.inputs.y_scale.restore_distance(model.inputs.weight_scale.restore(variance).sqrt()))
+  finite(model.inputs.y_scale.restore_deviation(variance, model.inputs.weight_scale))
 }
 
 fn finite(number: F64) -> F64 {

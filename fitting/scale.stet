@@ -33,6 +33,13 @@ pub fn Scale.restore_slope(self, scaled: F64, per: Scale) -> F64 {
   times_power_of_two(scaled, @exponent - per.exponent)
 }
 
+// The standard deviation at a weight of 1, from a variance at a scaled weight of 1. The root is
+// taken first, since a float may hold it but not the variance.
+pub fn Scale.restore_deviation(self, variance: F64, weights: Scale) -> F64 {
+  root = times_power_of_two(variance, weights.exponent.floor_mod(2)).sqrt()
+  times_power_of_two(root, @exponent + weights.exponent.floor_div(2))
+}
+
 // The same as `ldexp`, but the prover can see that it keeps numbers in order. It takes three steps,
 // since one float can't hold every power. Only the last can round a result that isn't 0.
 fn times_power_of_two(value: F64, exponent: Int) -> F64 {
