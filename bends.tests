@@ -325,3 +325,7 @@ test "weights of any size give the same fit, and a noise that grows as their roo
   expect (scaled.segments, scaled.bends, scaled.scores)
     == (usual.segments, usual.bends, usual.scores)
 }
+
+test "weights that fade like a bell curve get a fit" {
+  expect fit(samples.bell_weighted(160, 2.0, 2)) succeeds
+}

@@ -67,3 +67,11 @@ pub fn paired_noise(count: Size, seed: Int) -> List<Point> {
   var rng = random.new(seed)
   List.filled_by(count, i => Point { x: F64(11 * (i / 2) + i % 2), y: rng.normal() })
 }
+
+// A hockey stick in the thousands, weighted by a bell curve that fades to nothing around its bend.
+pub fn bell_weighted(count: Size, width: F64, seed: Int) -> List<Point> {
+  middle = F64(count) / 2.0
+  along(count, 1000.0, seed, x => 1000.0 * max(x, middle)).map(point => {
+    Point { ..point, weight: (-0.5 * ((point.x - middle) / width).powi(2)).exp() }
+  })
+}
