@@ -329,3 +329,23 @@ test "weights of any size give the same fit, and a noise that grows as their roo
 test "weights that fade like a bell curve get a fit" {
   expect fit(samples.bell_weighted(160, 2.0, 2)) succeeds
 }
+
+// A slope that rests on two points of weight 5e-324 is held within some 1e162 times the noise.
+test "weights that fade to nothing get a fit, whose slopes are still held by the lightest" (
+  seed: u32,
+  flats: Flats,
+  min_inputs: MinInputs,
+) {
+  width = 0.5 + F64(seed % 16) / 10.0
+  points = samples.bell_weighted(100 + seed % 71, width, seed)
+  found = fit(points, Options {
+    flat_first: flats.first,
+    flat_last: flats.last,
+    min_inputs,
+    max_bends: 3,
+  })
+
+  for segment in found.segments {
+    expect -1e170 < segment.slope_range.low and segment.slope_range.high < 1e170
+  }
+}
