@@ -19,7 +19,7 @@
 - With no bends, the one segment is both first and last, so either flat limit makes the whole fit a constant.
 - Each point of positive weight is one observation, whatever its weight. Multiplying all weights by one number changes only `noise`.
 - The bends' ranges are in the order of the bends, at both edges, though they may overlap.
-- A fit whose lines come apart by underflow is refused as `too_extreme`. We have only seen that with xs or weights some 150 powers of ten apart, or more.
+- A fit whose lines come apart by underflow is refused as `too_extreme`. We have only seen that with xs some 150 powers of ten apart, or weights over 300.
 - A fit has to leave at least one degree of freedom, to measure the noise by.
 - Where the plausible values for a bend or a slope form separate stretches, its range spans all that were found.
 - Residuals count as rounding if they're within the last digit of y, or the line's rise over the last digit of x, or under 1e-10 of y's standard deviation. That's judged for all the points together, by weight. No bend is added to remove them, and ranges allow for at least that much noise.

@@ -152,16 +152,26 @@ test "xs that can't be told apart beside the largest are refused" {
   expect fit([-1e-300, 0.0, 1.0, 1e300].map(x => Point { x, y: x })) fails :too_extreme
 }
 
-// The first once got a flat segment that rose by 9, and the second one whose slope belied its ends.
+// Unchecked, these would get a flat segment that rises, or a slope that belies its segment's ends.
 test "segments that come apart by underflow are refused" {
   (xs, weights) = each(
     ([-3.0, 0.1, 1.0, 2.0, 3.0, 1e160], [1.0, 1e9, 1.0, 1.0, 1.0, 1.0]),
-    ([0.0, 1.0, 2.0, 3.0, 4.0, 5.0], [1.0, 1.7e308, 0.1, 0.1, 0.1, 0.0]),
+    ([0.0, 1.0, 2.0, 3.0, 4.0, 5.0], [1e-13, 1.7e308, 1e-13, 1e-13, 1e-13, 0.0]),
   )
 
   ys = [0.0, 0.0, 1.0, 9.0, 9.0, 9.0]
   points = List.filled_by(6, i => Point { x: xs[i], y: ys[i], weight: weights[i] })
   expect fit(points, Options { flat_last: true, min_inputs: 2 }) fails :too_extreme
+}
+
+test "the largest weight there is leaves ordinary ones their say" {
+  (ys, weights) = ([0.0, 0.0, 1.0, 9.0, 9.0], [1.0, 1.7e308, 0.1, 0.1, 0.1])
+  points = List.filled_by(5, i => Point { x: F64(i), y: ys[i], weight: weights[i] })
+  found = fit(points, Options { flat_last: true, min_inputs: 2 })
+
+  // By hand, the error is 16.3 with no bend, and 9.0947 with one at 3.
+  expect found.bends.is_empty() and found.noise.is_near((16.3 / 4.0).sqrt(), 1e-12)
+  expect found.scores[1].is_near(3.7673, 1e-4)
 }
 
 test "weights that underflow don't disturb the fit" {

@@ -51,7 +51,7 @@ pub fn Inputs.new(take points: List<Point>) -> Inputs {
   x_scale = Scale.covering(points.map(point => point.x))
   y_scale = Scale.covering(points.map(point => point.y))
   if y_scale.restore_slope(1.0, x_scale) < F64.smallest_normal() { fail Problem.too_extreme }
-  weight_scale = Scale.around(0.0, points.map(point => point.weight))
+  weight_scale = Scale.for_weights(points.map(point => point.weight))
 
   var xs = List<F64>(), leaves = List<Line>(), rounding_error = 0.0
   for at, point in points {

@@ -1,6 +1,9 @@
 // Maps the caller's numbers into -1..1, so that their units don't matter and squares don't
 // overflow.
 
+// Scaled weights stay below 2 to this power, which leaves room for their sums and products.
+const max_weight_exponent = 256
+
 pub type Scale { origin: F64, exponent: Int } where origin.is_finite() and -1100 <= exponent <= 1100
 
 // A scale that doesn't round the values, so that distinct ones stay distinct. It divides by a power
@@ -10,15 +13,22 @@ pub fn Scale.covering(values: [F64]) -> Scale {
 
   first = values[0]
   origin = if values.all(value => 0.5 < value / first < 2.0) { first } else { 0.0 }
-  Scale.around(origin, values)
-}
-
-pub fn Scale.around(origin: F64, values: [F64]) -> Scale {
-  require origin.is_finite()
-
   var reach = 0.0
   for value in values { reach = max(reach, (value - origin).abs()) }
   Scale { origin, exponent: reach.frexp().1 }
+}
+
+// A scale for weights. Where some are far lighter than others, it lets the heaviest go well past 1,
+// so that the lightest times a squared run doesn't underflow.
+pub fn Scale.for_weights(weights: [F64]) -> Scale {
+  require not weights.is_empty()
+
+  heaviest = (weights.max() else never).frexp().1
+  lightest = (weights.min() else never).frexp().1
+
+  // An even shift leaves roots unrounded.
+  shift = 2 * ((heaviest - lightest) / 4).clamp(0, max_weight_exponent / 2)
+  Scale { origin: 0.0, exponent: heaviest - shift }
 }
 
 pub fn Scale.apply(self, value: F64) -> F64 { (value - @origin).ldexp(-@exponent) }
