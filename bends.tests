@@ -359,3 +359,8 @@ test "weights that fade to nothing get a fit, whose slopes are still held by the
     expect -1e170 < segment.slope_range.low and segment.slope_range.high < 1e170
   }
 }
+
+test "a flat end carries on without end" {
+  found = fit(samples.along(30, 1.0, 3, hockey_stick), Options { flat_first: true })
+  expect found.predict(-F64.infinity()) == found.segments[0].start.y
+}
