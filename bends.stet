@@ -192,6 +192,9 @@ pub fn Fit.predict(self, x: F64) -> F64 {
     if x == segment.end.x { result == segment.end.y }
   }
 
+  // Only a NaN gives a NaN, however far off x is.
+  claim result.is_nan() == x.is_nan()
+
   prove every i in 0..@segments.size {
     every j in i + 1..@segments.size { @segments[i].end.x <= @segments[j].start.x }
   } by {
