@@ -203,6 +203,7 @@ pub fn Fit.predict(self, x: F64) -> F64 {
 
   segment = @segments[@bends.partition_point(bend => bend.x <= x)]
   nearer = if x - segment.start.x <= segment.end.x - x { segment.start } else { segment.end }
+  if segment.slope == 0.0 and not x.is_nan() { return nearer.y }  // The run may be infinite.
   nearer.y + segment.slope * (x - nearer.x)
 }
 
