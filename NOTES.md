@@ -2,7 +2,10 @@
 
 ## Open questions
 - **What if a slope's range is too wide for a float?** Ranges have to be finite, and widening them wasn't meant to change any refusal. The two clash where a slope on two inputs could pass 1e308. We refuse that as `too_extreme`, like any other number that a float can't hold, and don't cut the range short.
-- **Should ranges search harder with several bends, at a cost in time?** The search is local, so a range can leave out a plausible fit that it didn't find. README.md has the rates. We take rule 8 to forbid only a stop that the minimum causes, and keep the speed.
+- **Should ranges search harder with several bends, at a cost in time?** The search is local, so a range can leave out a plausible fit that it didn't find. A bend can then go unmarked, and the same data in other units can get another range. README.md has the rates. We take rule 8 to forbid only a stop that the minimum causes, and keep the speed.
+- **Should `max_bends` have a default?** It has none, so a smooth or wandering curve of a few hundred points can take minutes. A default would bound the time, but silently leave out bends.
+- **Should the search look farther ahead when it finds nothing?** A clear zigzag with 19 bends gets none, and no warning, unless `lookahead` is raised. A higher default would slow every fit.
+- **Should a fit be refused when a few weights dwarf the rest?** Rounding is judged by weight, so two points that are 1e20 times heavier than the others widen the ranges, and at 1e22 they hide a clear bend. We return that fit, since refusing it would also refuse exact points with negligible ones beside them.
 
 ## Rules that must always hold
 1. Neighboring segments always meet.
@@ -17,7 +20,7 @@
 ## Other rules
 - An input that's exactly at a bend counts toward the minimum of only one of its two segments.
 - With no bends, the one segment is both first and last, so either flat limit makes the whole fit a constant.
-- Each point of positive weight is one observation, whatever its weight. Multiplying all weights by one number changes only `noise`.
+- Each point of positive weight is one observation, whatever its weight. Multiplying all weights by one number changes only `noise`, unless its rounding sends the local search for several bends another way.
 - The bends' ranges are in the order of the bends, at both edges, though they may overlap.
 - A fit whose lines come apart by underflow is refused as `too_extreme`. We have only seen that with xs some 150 powers of ten apart, or weights over 300.
 - A fit has to leave at least one degree of freedom, to measure the noise by.

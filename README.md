@@ -22,7 +22,7 @@ fn main() {
 That prints `Bend at 22.9 (22.1 to 23.6)`. [demo/main.stet](demo/main.stet) fits a year of heating bills, with weights. Build it with `stet build demo/main.stet -o tmp/demo`.
 
 ## What goes in
-`fit(points, options)` takes points in any order, and they may share an x. A point's `weight` is 1 unless you give one. Weights are relative precisions, so the mean of four readings has four times the weight of one. A point of weight 0 is left out.
+`fit(points, options)` takes points in any order, and they may share an x. A point's `weight` is 1 unless you give one. Weights are relative precisions, so the mean of four readings has four times the weight of one. A point of weight 0 is left out. To pin the line to a point, 1e12 times the usual weight is plenty, and 1e20 or more can hide a bend.
 
 | Option | Default | Meaning |
 |-|-|-|
@@ -48,9 +48,9 @@ It fails with a `Problem` for a number that isn't finite, a negative weight, a b
 - **The search.** The fit is weighted least squares. A single bend is the best there is, on or between the points. Several are placed by a coarse scan and then refined, which isn't exhaustive: it matched a full search on over 99% of small random samples.
 - **The score** for n points is `n ln(variance / variance with no bends) + penalty × bends × ln(n)`, where a variance is the weighted squared error per degree of freedom. A noisy straight line got a false bend in about 8% of trials with 12 points, 4% with 30, and under 1% with 100.
 - **A range** spans the values that, with all else refitted, an F test against the returned fit can't reject. The refits have as many bends and the same flat limits, but `min_inputs` doesn't bind them. For a bend's range, their bends need only be in order and within the data. For a slope's, each segment has to cover two distinct xs, which keeps the range finite. So a true slope that rests on fewer than two inputs may lie outside its range.
-- **With several bends, that refitting is a local search too.** On twelve points, some range fell short of a full search's in under 1% of years of bills with two bends. For ragged samples it was about 2% with two bends, and 8% with three. In longer data, a range left out a distant plausible fit in about 2% of samples with two faint bends in 120 points, and 3% to 7% with three or four bends and a stray point. That rose to 15% for two bends that a `penalty` of 0 put in bare noise.
+- **With several bends, that refitting is a local search too.** On twelve points, some range fell short of a full search's in under 1% of years of bills with two bends. For ragged samples it was about 2% with two bends, and 8% with three. In longer data, a range left out a distant plausible fit in about 2% of samples with two faint bends in 120 points, and 3% to 7% with three or four bends and a stray point. That rose to 15% for two bends that a `penalty` of 0 put in bare noise. Such a miss can leave a bend unmarked, and can depend on the units. Mirroring x changed a mark in about 3% of drawn bills that got three or four bends, and in none with fewer.
 - **How often ranges hold the truth.** In trials, 95% ranges did about 95% of the time for one clear bend, and about 91% for a faint one or for two. On twelve monthly bills with two bends 3 to 8 degrees apart, they held each true bend, and the flat middle's slope, about 97% of the time with noise of 1, and 92% with noise of 3. Those bills rose from 100 by 6 or 8 a degree, and only the years that got two bends are counted, which were 83% and 65% of 2,000. Ranges take the number of bends as known and the noise as independent. Readings that drift together will give too many bends, and ranges that are too narrow.
-- **Time.** With one or two bends, 365 points take about 0.06 s, 100,000 take 1 s, and a million take 5 s and 220 MB. Time grows faster than the number of bends, and 30 in 2,000 points take about 10 s. So set `max_bends` for a smooth curve with little noise, where each further bend helps.
+- **Time.** With one or two bends, 365 points take about 0.06 s, 100,000 take 1 s, and a million take 5 s and 220 MB. Time grows faster than the number of bends, and 30 in 2,000 points take about 10 s. So set `max_bends` for a smooth or wandering curve, where each further bend helps. Without it, an exact parabola takes 40 s for 365 points, and over four minutes for 700.
 
 ## What's checked
 **Proved,** for any points and options:
@@ -58,12 +58,12 @@ It fails with a `Problem` for a number that isn't finite, a negative weight, a b
 - Bad input is refused. Good input gets a fit or is refused as `too_extreme`, and every other refusal gives a true reason. Input is good if the options are in range, the numbers are finite, no weight is negative, and there are `min_inputs` distinct xs and a point to spare for the noise. That ordinary numbers are never `too_extreme` is only tested.
 
 **Proved,** of every fit that's returned:
-- The segments run from the smallest x of positive weight to the largest. Neighbors share their end exactly, the bend is there, and `predict` passes through each end.
+- The segments run from the smallest x of positive weight to the largest. Neighbors share their end exactly, the bend is there, and `predict` passes through each end. It only gives a NaN for a NaN.
 - Each segment has at least `min_inputs` distinct xs of its own. One that's right at a bend counts for only one side.
 - A segment that was asked to be flat has ends of one height, a slope of 0 and a slope's range of just 0.
 - Every number is finite, and each range holds its estimate. The bends' ranges are within the data, and neither edge of one is left of the same edge of the one before. How wide a range should be is only tested.
-- A bend is marked as poorly located exactly when its range reaches an end of the data.
-- The score for its number of bends is below each score for fewer, and no higher than any that was tried for more. That the scores are worked out rightly is only tested.
+- A bend is marked as poorly located exactly when the range that was found reaches an end of the data.
+- The score for its number of bends is below each score for fewer, and no higher than any that was tried for more. That the scores are worked out rightly, and that enough bends are tried, is only tested.
 - It has at most `max_bends` bends.
 
 **Checked on every call:** that no number of the fit has overflowed, and that the two fitted lines at each bend agree but for rounding. If not, the fit is refused as `too_extreme`.
