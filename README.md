@@ -42,11 +42,13 @@ It fails with a `Problem` for a number that isn't finite, a negative weight, a b
 | `bends` | Each with its `x`, `y` and `x_range`. `is_poorly_located` says that the range reaches an end of the data. There may be none. |
 | `scores` | The penalized score with 0 bends, 1 bend and so on. The lowest won. |
 | `noise` | The estimated standard deviation of y at a point of weight 1. |
+| `leaves_pattern` | Neighboring points miss the lines on the same side far more than chance allows. |
 | `predict(x)` | The fitted y. Beyond the data, the nearest segment carries on. |
 
 ## How it works, and how far to trust it
 - **The search.** The fit is weighted least squares. A single bend is the best there is, on or between the points. Several are placed by a coarse scan and then refined, which isn't exhaustive: it matched a full search on over 99% of small random samples.
 - **The score** for n points is `n ln(variance / variance with no bends) + penalty × bends × ln(n)`, where a variance is the weighted squared error per degree of freedom. A noisy straight line got a false bend in about 8% of trials with 12 points, 4% with 30, and under 1% with 100.
+- **A pattern** is judged by one rule. At each distinct x, take the weighted mean of the residuals, times the root of the weight there. Multiply each of those misses by the next. The fit leaves a pattern if the sum of the products is over `3 - 3 / sqrt(number of distinct xs)` times the root of their sum of squares. Residuals that count as rounding are no pattern.
 - **A range** spans the values that, with all else refitted, an F test against the returned fit can't reject. The refits have as many bends and the same flat limits, but `min_inputs` doesn't bind them. For a bend's range, their bends need only be in order and within the data. For a slope's, each segment has to cover two distinct xs, which keeps the range finite. So a true slope that rests on fewer than two inputs may lie outside its range.
 - **With several bends, that refitting is a local search too.** On twelve points, some range fell short of a full search's in under 1% of years of bills with two bends. For ragged samples it was about 2% with two bends, and 8% with three. In longer data, a range left out a distant plausible fit in about 2% of samples with two faint bends in 120 points, and 3% to 7% with three or four bends and a stray point. That rose to 15% for two bends that a `penalty` of 0 put in bare noise. Such a miss can leave a bend unmarked, and can depend on the units. Mirroring x changed a mark in about 3% of drawn bills that got three or four bends, and in none with fewer.
 - **How often ranges hold the truth.** In trials, 95% ranges did about 95% of the time for one clear bend, and about 91% for a faint one or for two. On twelve monthly bills with two bends 3 to 8 degrees apart, they held each true bend, and the flat middle's slope, about 97% of the time with noise of 1, and 92% with noise of 3. Those bills rose from 100 by 6 or 8 a degree, and only the years that got two bends are counted, which were 83% and 65% of 2,000. Ranges take the number of bends as known and the noise as independent. Readings that drift together will give too many bends, and ranges that are too narrow.

@@ -9,6 +9,7 @@ part proofs/bends
 
 import ./fitting/inputs { Inputs, is_rising }
 import ./fitting/model { Knot, Model }
+import ./fitting/pattern
 import ./fitting/profile { Profile }
 import ./fitting/report
 import ./fitting/scale
@@ -71,6 +72,9 @@ pub type Fit {
   pub readonly scores: List<F64>,
   // The estimated standard deviation of y at a point of weight 1.
   pub readonly noise: F64,
+  // Whether neighboring points miss the lines on the same side far more than chance allows. If so,
+  // the points have a shape that the fit doesn't follow, or their noise isn't independent.
+  pub readonly leaves_pattern: Bool,
 }
   claim @segments.size == @bends.size + 1 and @bends.size < @scores.size
   claim every segment in @segments { segment.start.x < segment.end.x }
@@ -178,7 +182,13 @@ pub fn fit(points: [Point], options: Options = Options {}) -> Fit fails Problem 
   segments = report.segments(profile, corners)
   proof segments_cover_inputs(model, chain.knots, segments, distinct_xs(points))
 
-  Fit { segments, bends: report.bends(profile, corners), scores, noise: report.noise(model, chain) }
+  Fit {
+    segments,
+    bends: report.bends(profile, corners),
+    scores,
+    noise: report.noise(model, chain),
+    leaves_pattern: pattern.is_left_by(model, chain),
+  }
 }
 
 // The fitted y at x. Beyond the data, the nearest segment carries on.

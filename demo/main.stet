@@ -34,6 +34,10 @@ fn main() {
     Console.print("Score with {count.with_noun("bend", "bends")}: {score.to_fixed(1)}")
   }
 
+  if fit.leaves_pattern {
+    Console.print("The lines leave a pattern, so don't rely on them")
+  }
+
   for bend in fit.bends {
     warning = if bend.is_poorly_located { ", poorly located" } else { "" }
     Console.print("Bend at {with_range(bend.x, bend.x_range)} °C{warning}")

@@ -97,6 +97,21 @@ pub fn has_enough_inputs(segments: [Segment], points: [Point], min_inputs: Int) 
   true
 }
 
+// README.md's rule for a pattern, for the best fit with the given bends. It ignores rounding.
+pub fn leaves_pattern(points: [Point], bends: [F64], flats: Flats) -> Bool {
+  coefficients = fit_at(points, bends, flats).coefficients
+  misses = distinct_xs(points).map(x => {
+    var height = 0.0
+    for i, value in columns(x, bends, flats) { height += coefficients[i] * value }
+    here = points.filter(point => point.x == x)
+    here.sum(point => point.weight * (point.y - height)) / here.sum(point => point.weight).sqrt()
+  })
+
+  products = List.filled_by(misses.size - 1, i => misses[i] * misses[i + 1])
+  products.sum() / products.sum(product => product * product).sqrt()
+    > 3.0 - 3.0 / F64(misses.size).sqrt()
+}
+
 // Where a bend may be: at one input if low == high, or else between two.
 data Spot { low: F64, high: F64 }
 

@@ -42,6 +42,13 @@ pub fn year(seed: Int) -> List<Point> {
   })
 }
 
+// Monthly bills against the month, which are high in winter and level in summer.
+pub fn seasons(months: Size) -> List<Point> {
+  usage = [178, 169, 145, 112, 100, 100, 100, 100, 100, 112, 145, 169]
+  noise = [2, -1, -3, 1, 3, -2, 0]
+  List.filled_by(months, i => Point { x: F64(i), y: F64(usage[i % 12] + noise[i % 7]) })
+}
+
 // Points on a zigzag whose bends are evenly spaced.
 pub fn zigzag(count: Size, bend_count: Int, noise: F64, seed: Int) -> List<Point> {
   run = F64(count) / F64(bend_count + 1)

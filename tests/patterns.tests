@@ -1,0 +1,60 @@
+// Fits that leave a pattern, and shapes that only pay off with many bends.
+
+import random
+import ../bends { Options, Point, fit }
+import ./plain { Flats }
+import ./samples
+
+test "seasonal bills that may only have two bends get none, and leave a pattern" {
+  found = fit(samples.seasons(36), Options { max_bends: 2 })
+  expect found.bends.is_empty() and found.scores.size == 3 and found.leaves_pattern
+}
+
+test "a fit is marked just when a plain regression leaves a pattern, in any order or weights" {
+  set_time_limit(120s)
+  var marked = 0
+  for seed in 0..200 {
+    flats = Flats { first: seed % 5 == 0, last: seed % 7 == 0 }
+    options = Options { flat_first: flats.first, flat_last: flats.last, max_bends: seed % 3 }
+    points = samples.ragged(12 + seed % 40, seed)
+    found = fit(points, options)
+    places = found.bends.map(bend => bend.x)
+    expect found.leaves_pattern == plain.leaves_pattern(points, places, flats)
+    if found.leaves_pattern { marked += 1 }
+
+    others = points.reversed().map(point => Point { ..point, weight: 0.3 * point.weight })
+    expect fit(others, options).leaves_pattern == found.leaves_pattern
+  }
+
+  expect 40 <= marked <= 160
+}
+
+test "a wave is a pattern, unless it's small enough to count as rounding" {
+  (height, is_pattern) = each((1e-7, true), (1e-11, false))
+  points = samples.along(60, 0.0, 1, x => x + height * (x / 3.0).sin())
+  expect fit(points, Options { max_bends: 0 }).leaves_pattern == is_pattern
+}
+
+test "points that share an x count by their mean, so exact means leave no pattern" (seed: u32) {
+  var rng = random.new(seed)
+  places = List.filled_by(seed % 4, i => 4.0 + 12.0 * F64(i) + F64(rng.below(12)) / 2.0)
+  means = samples.along(40, 0.0, 1, x => 0.1 * x + places.sum(place => max(x, place)))
+  points = means.flat_map(mean => {
+    [-0.1, -0.1, -0.1, 0.3].map(miss => Point { ..mean, y: mean.y + miss })
+  })
+
+  found = fit(points, Options { max_bends: 3 })
+  expect found.bends.size == places.size and not found.leaves_pattern
+}
+
+test "a few stray points in a row aren't a pattern" {
+  points = samples.along(200, 1.0, each(1..4), x => if 90.0 <= x <= 92.0 { 15.0 } else { 0.0 })
+  expect not fit(points, Options { max_bends: 0 }).leaves_pattern
+}
+
+// The pin is at a y of 0, whose last digit is too small to pass the other misses off as rounding.
+test "a point that's far heavier than the rest doesn't hide a pattern" {
+  pin = Point { x: 17.5, y: 0.0, weight: each(1e12, 1e300) }
+  bills = samples.seasons(36).map(point => Point { ..point, y: point.y - 128.0 })
+  expect fit(bills + [pin], Options { max_bends: 0 }).leaves_pattern
+}
