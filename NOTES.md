@@ -3,7 +3,6 @@
 ## Open questions
 - **What if a slope's range is too wide for a float?** Ranges have to be finite, and widening them wasn't meant to change any refusal. The two clash where a slope on two inputs could pass 1e308. We refuse that as `too_extreme`, like any other number that a float can't hold, and don't cut the range short.
 - **Should ranges search harder with several bends, at a cost in time?** The search is local, so a range can leave out a plausible fit that it didn't find. A bend can then go unmarked, and the same data in other units can get another range. README.md has the rates. We take rule 8 to forbid only a stop that the minimum causes, and keep the speed.
-- **Should `max_bends` have a default?** It has none, so a smooth or wandering curve of a few hundred points can take minutes. A default would bound the time, but silently leave out bends.
 - **Should the search look farther ahead when it finds nothing?** A clear zigzag with 19 bends gets none, and no warning, unless `lookahead` is raised. A higher default would slow every fit.
 - **Should a fit be refused when a few weights dwarf the rest?** Rounding is judged by weight, so two points that are 1e20 times heavier than the others widen the ranges, and at 1e22 they hide a clear bend. We return that fit, since refusing it would also refuse exact points with negligible ones beside them.
 

@@ -28,7 +28,7 @@ That prints `Bend at 22.9 (22.1 to 23.6)`. [demo/main.stet](demo/main.stet) fits
 |-|-|-|
 | `flat_first`, `flat_last` | false | The segment with the smallest, or the largest, xs is flat. |
 | `min_inputs` | 3 | The fewest distinct xs in a returned segment, from 2 up. |
-| `max_bends` | none | The most bends to try. |
+| `max_bends` | 24 | The most bends to try, or `none` for no limit. |
 | `confidence` | 0.95 | How often a range should hold the true value. |
 | `penalty` | 2.0 | Each bend adds this many times ln(number of points) to the score. Raise it for fewer bends. |
 | `lookahead` | 4 | How many more bends than the best fit so far are tried. Raise it for a shape that only pays off with many, such as a long sawtooth. |

@@ -26,7 +26,9 @@ pub data Options {
   flat_last: Bool = false,
   // The fewest distinct xs that a segment may cover, from 2 up. It doesn't limit the ranges.
   min_inputs: Int = 3,
-  max_bends: Int? = none,
+  // The most bends to try, or none for no limit. A smooth or wandering curve gains from each
+  // further bend, so without a limit a few hundred points can take minutes.
+  max_bends: Int? = 24,
   // How often a plausible range should hold the true value, between 0 and 1.
   confidence: F64 = 0.95,
   // Each bend adds this many times ln(the number of points) to the score.

@@ -58,3 +58,14 @@ test "a point that's far heavier than the rest doesn't hide a pattern" {
   bills = samples.seasons(36).map(point => Point { ..point, y: point.y - 128.0 })
   expect fit(bills + [pin], Options { max_bends: 0 }).leaves_pattern
 }
+
+test "a smooth curve stops at 24 bends, and leaves a pattern" {
+  set_time_limit(120s)
+  found = fit(samples.along(200, 0.0, 1, x => x * x))
+  expect found.bends.size == 24 and found.leaves_pattern
+}
+
+test "with no limit, as many bends are tried as there's room for" {
+  options = Options { max_bends: none, min_inputs: 2, lookahead: 100 }
+  expect fit(samples.along(56, 1.0, 1, x => x), options).scores.size == 27
+}
