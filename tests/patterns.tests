@@ -5,6 +5,39 @@ import ../bends { Options, Point, fit }
 import ./plain { Flats }
 import ./samples
 
+test "three years of seasonal bills get their eight bends" {
+  found = fit(samples.seasons(36))
+  expect found.bends.map(bend => bend.x.round_to(2))
+    == [3.68, 8.64, 11.59, 15.88, 20.18, 24.37, 27.43, 32.67]
+  expect found.scores[8].round_to(1) == -73.8 and found.noise.round_to(2) == 5.02
+  expect not found.leaves_pattern
+}
+
+test "five years of seasonal bills get their fourteen bends" {
+  found = fit(samples.seasons(60))
+  expect found.bends.size == 14 and found.scores[14].round_to(1) == -103.5
+  expect not found.leaves_pattern
+}
+
+// A zigzag from 0 to `end`, which bends at each multiple of 6.
+fn sixes(end: Size) -> List<Point> {
+  samples.along(end + 1, 0.0, 1, x => (x.floor_mod(12.0) - 6.0).abs())
+}
+
+test "an exact zigzag gets all its bends" {
+  set_time_limit(120s)
+  (count, options) = each((5, Options {}), (19, Options {}), (27, Options { max_bends: 30 }))
+  found = fit(sixes(6 * (count + 1)), options)
+  expect found.bends.map(bend => bend.x.round_to(9)) == List.filled_by(count, i => F64(6 * (i + 1)))
+  expect not found.leaves_pattern
+}
+
+test "a zigzag with more bends than are allowed is tried with every number, and leaves a pattern" {
+  set_time_limit(120s)
+  found = fit(sixes(168))
+  expect found.scores.size == 25 and found.leaves_pattern
+}
+
 test "seasonal bills that may only have two bends get none, and leave a pattern" {
   found = fit(samples.seasons(36), Options { max_bends: 2 })
   expect found.bends.is_empty() and found.scores.size == 3 and found.leaves_pattern
