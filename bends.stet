@@ -143,6 +143,14 @@ pub fn fit(points: [Point], options: Options = Options {}) -> Fit fails Problem 
   claim if fails :too_few_points { not can_measure_noise(points, options) }
 
   claim if succeeds and options.max_bends is some(most) { result.bends.size <= most }
+
+  // A fit that leaves a pattern has been compared with every number of bends that's allowed.
+  claim if succeeds and result.leaves_pattern {
+    every count in 1..points.size {
+      if allows_bends(points, options, count) { count < result.scores.size }
+    }
+  }
+
   claim if succeeds { spans(result.segments, distinct_xs(points)) }
   claim if succeeds {
     covers_enough(result.segments, distinct_xs(points), options.min_inputs)
@@ -253,6 +261,15 @@ spec fn Point.is_finite(self) -> Bool { @x.is_finite() and @y.is_finite() and @w
 spec fn can_measure_noise(points: [Point], options: Options) -> Bool {
   points.count(point => point.weight > 0.0)
     > if options.flat_first or options.flat_last { 1 } else { 2 }
+}
+
+// Whether the limits allow a number of bends, from 1 up. Each bend uses up two more points, and
+// each flat end gives one back.
+spec fn allows_bends(points: [Point], options: Options, count: Int) -> Bool {
+  count <= (options.max_bends else count)
+    and (count + 1) * options.min_inputs <= distinct_xs(points).size
+    and points.count(point => point.weight > 0.0)
+      > 2 + 2 * count - Int(options.flat_first) - Int(options.flat_last)
 }
 
 // The inputs: each x that has a point of positive weight, once, from the smallest up.

@@ -38,6 +38,26 @@ test "a zigzag with more bends than are allowed is tried with every number, and 
   expect found.scores.size == 25 and found.leaves_pattern
 }
 
+test "a clear shape that repeats gets each of its bends, however short the lookahead" (seed: u32) {
+  set_time_limit(120s)
+  var rng = random.new(seed)
+  (count, run) = (5 + rng.below(5), 4.0 + 2.0 * rng.float())
+  size = (run * F64(count + 1)).to_int_clamped(0, 100) + 1
+  points = samples
+    .along(size, 0.0, 1, x => (x.floor_mod(2.0 * run) - run).abs())
+    .map(point => { Point { ..point, weight: 1.0 + rng.float() } })
+
+  found = fit(points, Options { lookahead: 1 + rng.below(4) })
+  expect found.bends.size == count and not found.leaves_pattern
+  for i, bend in found.bends { expect bend.x.is_near(run * F64(i + 1), 1e-9) }
+}
+
+test "the score still picks the fit, though an exact one is passed on the way" {
+  found = fit(sixes(36), Options { penalty: 1e6 })
+  expect found.bends.is_empty() and found.leaves_pattern
+  expect found.scores.size == 12  // There's room for 12 segments of 3 inputs.
+}
+
 test "seasonal bills that may only have two bends get none, and leave a pattern" {
   found = fit(samples.seasons(36), Options { max_bends: 2 })
   expect found.bends.is_empty() and found.scores.size == 3 and found.leaves_pattern
