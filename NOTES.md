@@ -3,7 +3,6 @@
 ## Open questions
 - **What if a slope's range is too wide for a float?** Ranges have to be finite, and widening them wasn't meant to change any refusal. The two clash where a slope on two inputs could pass 1e308. We refuse that as `too_extreme`, like any other number that a float can't hold, and don't cut the range short.
 - **Should ranges search harder with several bends, at a cost in time?** The search is local, so a range can leave out a plausible fit that it didn't find. A bend can then go unmarked, and the same data in other units can get another range. README.md has the rates. We take rule 8 to forbid only a stop that the minimum causes, and keep the speed.
-- **Should the search look farther ahead when it finds nothing?** A clear zigzag with 19 bends gets none, and no warning, unless `lookahead` is raised. A higher default would slow every fit.
 - **Should a fit be refused when a few weights dwarf the rest?** Rounding is judged by weight, so two points that are 1e20 times heavier than the others widen the ranges, and at 1e22 they hide a clear bend. We return that fit, since refusing it would also refuse exact points with negligible ones beside them.
 
 ## Rules that must always hold
@@ -15,6 +14,7 @@
 6. A plausible range is finite, holds its estimate, and holds the truth about as often as its confidence says.
 7. Bad input is refused, and a fit never has a NaN or an infinity in it.
 8. A bend's range never stops just because of the minimum of inputs.
+9. A fit that leaves a pattern is marked, and is returned only once every number of bends that the limits allow has been tried.
 
 ## Other rules
 - An input that's exactly at a bend counts toward the minimum of only one of its two segments.

@@ -31,7 +31,7 @@ That prints `Bend at 22.9 (22.1 to 23.6)`. [demo/main.stet](demo/main.stet) fits
 | `max_bends` | 24 | The most bends to try, or `none` for no limit. |
 | `confidence` | 0.95 | How often a range should hold the true value. |
 | `penalty` | 2.0 | Each bend adds this many times ln(number of points) to the score. Raise it for fewer bends. |
-| `lookahead` | 4 | How many more bends than the best fit so far are tried. Raise it for a shape that only pays off with many, such as a long sawtooth. |
+| `lookahead` | 4 | How many more bends than the best fit so far are tried. While that fit leaves a pattern, the search goes on regardless, as far as `max_bends` and the data allow. |
 
 It fails with a `Problem` for a number that isn't finite, a negative weight, a bad option, too little data, or numbers so extreme that a float can't hold the fit.
 

@@ -1,6 +1,7 @@
 // Decides how many knots the data can support.
 
 import ./model { Chain, Model }
+import ./pattern
 import ./refine { polish, refine }
 import ./search
 
@@ -9,26 +10,35 @@ pub spec fn are_contenders(model: Model, chains: [Chain]) -> Bool {
   every count, chain in chains { chain.knots.size == count and model.allows(chain.knots) }
 }
 
-// The best chain found for each number of knots from 0 up. It stops when there's no room for more,
-// or `lookahead` counts in a row have failed to beat the best score.
+// The best chain found for each number of knots from 0 up. It stops when no more are allowed. If
+// the best so far leaves no pattern, it also stops at an exact chain, or once `lookahead` counts in
+// a row have failed to beat that one's score.
 pub fn contenders(model: Model, penalty: F64, max_knots: Int?, lookahead: Int) -> List<Chain> {
   proved require model.min_inputs >= 1 and model.has_room_for(0)
   claim result.size >= 1 and are_contenders(model, result) and model.has_room_for(result.size - 1)
   claim if max_knots is some(most) and most >= 0 { result.size <= most + 1 }
+  claim if pattern.is_left_by(model, best(result, scores(model, result, penalty))) {
+    not may_try(model, max_knots, result.size)
+  }
 
   var chains: List<Chain> = [model.chain([])]
   for count in 1..model.inputs.count() {
+    if not may_try(model, max_knots, count) { break }
+
     fewer = chains[count - 1]
-    is_allowed = model.has_room_for(count) and count <= (max_knots else count)
-    is_promising = fewer.error > model.inputs.error_floor
-      and count - winner(scores(model, chains, penalty)) <= lookahead
-    if not (is_allowed and is_promising) { break }
+    leader = best(chains, scores(model, chains, penalty))
+    is_promising = fewer.error > model.inputs.error_floor and count - leader.knots.size <= lookahead
+    if not (is_promising or pattern.is_left_by(model, leader)) { break }
 
     chains.push(search.with_one_more(model, fewer))
     improve_shorter(model, edit chains)
   }
 
   chains
+}
+
+fn may_try(model: Model, max_knots: Int?, count: Size) -> Bool {
+  model.has_room_for(count) and count <= (max_knots else count)
 }
 
 // A knot would look useful if the search had merely done badly without it. So this tries dropping

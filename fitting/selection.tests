@@ -19,8 +19,17 @@ test "two knots can win where one didn't help" {
   ramp = samples.along(40, 0.3, 1, x => x.clamp(17.5, 21.5))
   found = scores_of(ramp, none, 2)
   expect found[1] > 0.0 and winner(found) == 2 and found.size == 5
-  expect scores_of(ramp, none, 1) == found[..2]
   expect scores_of(ramp, 1, 2) == found[..2]
+
+  // The straight line leaves a pattern, so the lookahead only counts from the ramp.
+  expect scores_of(ramp, none, 1) == found[..4]
+}
+
+test "the lookahead ends the search where no pattern is left" {
+  short_ramp = samples.along(12, 0.05, 1, x => x.clamp(4.5, 6.5))
+  found = scores_of(short_ramp, none, 2)
+  expect found[1] > 0.0 and winner(found) == 2
+  expect scores_of(short_ramp, none, 1) == found[..2]
 }
 
 test "nothing more is tried once a chain is exact" {
