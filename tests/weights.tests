@@ -1,6 +1,9 @@
 // Multiplying all weights by one number changes only the noise.
 
-import ../bends { Fit, Point, Range, fit }
+import random
+import ../bends { Fit, Options, Point, Range, fit }
+import ./plain { Flats }
+import ./samples
 
 fn bills(xs: [Int], ys: [Int], weight: F64) -> List<Point> {
   List.filled_by(xs.size, i => Point { x: F64(xs[i]), y: F64(ys[i]), weight })
@@ -54,4 +57,20 @@ test "a bend's range takes in a distant plausible fit, whatever the bills all we
   expect places(found) == [3.0, 13.0, 20.04]
   expect found.bends[2].x_range.low.is_near(17.0, 1e-5) and found.bends[2].x_range.high == 24.0
   check_same_but_for_noise(fit(bills(xs, ys, 1.0)), found, weight)
+}
+
+// Spare bends are the hardest case, since many of their places have the same error.
+test "weights of any kind, times any number, change only the noise" (seed: u32, flats: Flats) {
+  set_time_limit(120s)
+  var rng = random.new(seed)
+  points = each(
+    samples.ragged(12 + seed % 5, seed),
+    samples.year(seed).map(point => Point { ..point, weight: F64(28 + rng.below(6)) }),
+    samples.abrupt(14, seed),
+  )
+
+  options = Options { flat_first: flats.first, flat_last: flats.last, min_inputs: 2, penalty: 0.0 }
+  factor = [24.0, 0.1, 1.0 / 7.0, 10.0.pow(500.0 * rng.float() - 250.0)][seed % 4]
+  scaled = points.map(point => Point { ..point, weight: factor * point.weight })
+  check_same_but_for_noise(fit(points, options), fit(scaled, options), factor)
 }
