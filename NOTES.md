@@ -15,11 +15,12 @@
 7. Bad input is refused, and a fit never has a NaN or an infinity in it.
 8. A bend's range never stops just because of the minimum of inputs.
 9. A fit that leaves a pattern is marked, and is returned only once every number of bends that the limits allow has been tried.
+10. Multiplying all weights by one number changes only the noise. The other numbers may differ by rounding, up to a millionth of their size or of their range's width. Weights that lose digits by underflow are exempt, and so is the choice between fits whose errors tie but for rounding.
 
 ## Other rules
 - An input that's exactly at a bend counts toward the minimum of only one of its two segments.
 - With no bends, the one segment is both first and last, so either flat limit makes the whole fit a constant.
-- Each point of positive weight is one observation, whatever its weight. Multiplying all weights by one number changes only `noise`, unless its rounding sends the local search for several bends another way.
+- Each point of positive weight is one observation, whatever its weight.
 - The bends' ranges are in the order of the bends, at both edges, though they may overlap.
 - A fit whose lines come apart by underflow is refused as `too_extreme`. We have only seen that with xs some 150 powers of ten apart, or weights over 300.
 - A fit has to leave at least one degree of freedom, to measure the noise by.

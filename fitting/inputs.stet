@@ -3,6 +3,7 @@
 import ../bends { Point, Problem }
 import ./line { Line }
 import ./scale { Scale }
+import ./weights { WeightScale }
 
 // Residuals below this share of the standard deviation of y may be our own rounding.
 const resolution = 1e-10
@@ -14,7 +15,7 @@ pub type Inputs {
   pub readonly error_floor: F64,
   pub readonly x_scale: Scale,
   pub readonly y_scale: Scale,
-  pub readonly weight_scale: Scale,
+  pub readonly weight_scale: WeightScale,
   // A segment tree. Input i is at xs.size + i, and node n merges nodes 2n and 2n + 1.
   tree: List<Line>,
 } where 1 <= xs.size <= point_count <= 1 << 48 and tree.size == 2 * xs.size
@@ -51,7 +52,7 @@ pub fn Inputs.new(take points: List<Point>) -> Inputs {
   x_scale = Scale.covering(points.map(point => point.x))
   y_scale = Scale.covering(points.map(point => point.y))
   if y_scale.restore_slope(1.0, x_scale) < F64.smallest_normal() { fail Problem.too_extreme }
-  weight_scale = Scale.for_weights(points.map(point => point.weight))
+  weight_scale = WeightScale.new(points.map(point => point.weight))
 
   var xs = List<F64>(), leaves = List<Line>(), rounding_error = 0.0
   for at, point in points {

@@ -19,7 +19,6 @@ test "given knots get the slopes and error of a plain regression" (seed: u32, fl
     expect slope.is_near(expected.coefficients[i], 1e-7)
   }
 
-  y_unit = inputs.y_scale.restore_distance(1.0)
-  error = inputs.weight_scale.restore(model.chain(knots).error) * y_unit * y_unit
+  error = inputs.y_scale.restore_deviation(model.chain(knots).error, inputs.weight_scale).powi(2)
   expect error.is_near(expected.error, 1e-9 * expected.error)
 }

@@ -1,8 +1,7 @@
 // Maps the caller's numbers into -1..1, so that their units don't matter and squares don't
 // overflow.
 
-// Scaled weights stay below 2 to this power, which leaves room for their sums and products.
-const max_weight_exponent = 256
+import ./weights { WeightScale }
 
 pub type Scale { origin: F64, exponent: Int } where origin.is_finite() and -1100 <= exponent <= 1100
 
@@ -16,19 +15,6 @@ pub fn Scale.covering(values: [F64]) -> Scale {
   var reach = 0.0
   for value in values { reach = max(reach, (value - origin).abs()) }
   Scale { origin, exponent: reach.frexp().1 }
-}
-
-// A scale for weights. Where some are far lighter than others, it lets the heaviest go well past 1,
-// so that the lightest times a squared run doesn't underflow.
-pub fn Scale.for_weights(weights: [F64]) -> Scale {
-  require not weights.is_empty()
-
-  heaviest = (weights.max() else never).frexp().1
-  lightest = (weights.min() else never).frexp().1
-
-  // An even shift leaves roots unrounded.
-  shift = 2 * ((heaviest - lightest) / 4).clamp(0, max_weight_exponent / 2)
-  Scale { origin: 0.0, exponent: heaviest - shift }
 }
 
 pub fn Scale.apply(self, value: F64) -> F64 { (value - @origin).ldexp(-@exponent) }
@@ -45,8 +31,8 @@ pub fn Scale.restore_slope(self, scaled: F64, per: Scale) -> F64 {
 
 // The standard deviation at a weight of 1, from a variance at a scaled weight of 1. The root is
 // taken first, since a float may hold it but not the variance.
-pub fn Scale.restore_deviation(self, variance: F64, weights: Scale) -> F64 {
-  root = times_power_of_two(variance, weights.exponent.floor_mod(2)).sqrt()
+pub fn Scale.restore_deviation(self, variance: F64, weights: WeightScale) -> F64 {
+  root = times_power_of_two(variance * weights.unit, weights.exponent.floor_mod(2)).sqrt()
   times_power_of_two(root, @exponent + weights.exponent.floor_div(2))
 }
 
