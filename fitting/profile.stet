@@ -31,6 +31,9 @@ const rivals_followed = 12
 // many knots quick.
 const near_knots = 2
 
+// A knot's walk seldom starts again from just past its edge. This stops one that keeps creeping.
+const max_restarts = 50
+
 // How many gaps in a row are probed before any is passed over.
 const close_probes = 8
 
@@ -198,8 +201,7 @@ fn Profile.knot_edge(self, edit reached: List<Chain>, index: Int, side: Side) ->
   if side.is_beyond(second, edge) { second } else { edge }
 }
 
-// Takes a knot as far as is plausible, from the farthest of some rivals. There may be implausible
-// places on the way there.
+// Takes a knot as far as is plausible, from the farthest of some rivals.
 fn Profile.edge_from(
   self,
   rivals: [Chain],
@@ -214,8 +216,29 @@ fn Profile.edge_from(
     and every rival in reached { is_rival(@model, rival, @best) }
   claim @is_toward(side, index, result)
 
-  xs = @model.inputs.xs
-  var inside = @farthest(rivals, index, side), near = inside.knots[index], outside: Knot? = none
+  var inside = @farthest(rivals, index, side)
+  var edge = @walk(edit inside, index, side)
+
+  // The place that stopped the walk was judged from an earlier chain, and the last may do better.
+  for _ in 0..max_restarts {
+    past = edge + 2.0 * edge_tolerance * (edge - @best.knots[index].x)
+    if not is_between(past, edge, @end_input(side)) { break }
+    refitted = @refitted_at(:knot(index), inside, past)
+    if not @is_plausible(refitted) { break }
+    inside = @farthest([refitted], index, side)
+    edge = @walk(edit inside, index, side)
+  }
+
+  reached.push(inside)
+  edge
+}
+
+// Walks a plausible chain's knot to its edge. There may be implausible places on the way there.
+fn Profile.walk(self, edit inside: Chain, index: Int, side: Side) -> F64 {
+  proved require @suits(:knot(index), inside) and @is_toward(side, index, inside.knots[index].x)
+  claim is_rival(@model, inside, @best) and @is_toward(side, index, result)
+
+  var near = inside.knots[index], outside: Knot? = none
   for split in probes(side, near.split, @end_gap(side)) {
     invariant is_rival(@model, inside, @best) and @is_toward(side, index, near.x)
     invariant if outside is some(far) { @is_toward(side, index, far.x) }
@@ -232,13 +255,8 @@ fn Profile.edge_from(
     }
   }
 
-  var edge = if side is :low { xs[0] } else { xs[xs.size - 1] }
-  if outside is some(far) {
-    edge = @bisect(:knot(index), @best.knots[index].x, edit inside, near.x, far.x)
-  }
-
-  reached.push(inside)
-  edge
+  far = outside else return @end_input(side)
+  @bisect(:knot(index), @best.knots[index].x, edit inside, near.x, far.x)
 }
 
 // The lowest or highest plausible slope for a segment, given its slope in the best chain.
@@ -348,6 +366,10 @@ fn Profile.bisect(
 
 fn is_between(value: F64, one: F64, other: F64) -> Bool {
   one < value < other or other < value < one
+}
+
+fn Profile.end_input(self, side: Side) -> F64 {
+  @model.inputs.xs[if side is :low { 0 } else { @model.inputs.count() - 1 }]
 }
 
 fn Profile.end_gap(self, side: Side) -> Int {

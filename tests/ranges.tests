@@ -373,6 +373,14 @@ test "a fit that was found for one edge doesn't lead the search for another astr
   check_bend_edges(trial)
 }
 
+test "a range doesn't stop at a place that only seemed implausible from an earlier fit" {
+  xs = [4, 6, 7, 8, 9, 13, 18, 19, 20, 22, 26, 27]
+  ys = [157, 145, 139, 133, 127, 102, 109, 117, 125, 141, 172, 180]
+  trial = Trial(List.filled_by(12, i => Point { x: F64(xs[i]), y: F64(ys[i]) }), Flats {}, 3, 3)
+  expect trial.bend_misfit(1, 13.01) < 1.0 and trial.found.bends[1].x_range.has(13.01)
+  check_bend_edges(trial)
+}
+
 test "a slope's range takes in a rise that's only plausible with the bend at the far end of a gap" {
   xs = [10.0, 11.0, 21.0, 22.0, 32.0, 33.0, 43.0, 44.0, 54.0, 55.0]
   ys = [94.0, 107.0, 119.0, 110.0, 103.0, 109.0, 85.0, 106.0, 81.0, 98.0]
