@@ -42,8 +42,13 @@ pub fn WeightScale.apply(self, weight: F64) -> F64 {
 // The rounded weight / unit, as `frexp` would split it. Its parts can't overflow or underflow.
 fn in_units(weight: F64, unit: F64) -> (F64, Int) {
   (fraction, exponent) = weight.frexp()
-  (ratio, borrow) = (fraction / unit).frexp()
-  steps = (ratio.ldexp(kept_bits) + (1.0 - rounds_up_from)).floor()
-  (rounded, carry) = steps.ldexp(-kept_bits).frexp()
-  (rounded, exponent + borrow + carry)
+  quotient = fraction / unit
+  (ratio, power) = if quotient < 0.5 {
+    (2.0 * quotient, exponent - 1)
+  } else {
+    (quotient, exponent)
+  }
+
+  rounded = (ratio.ldexp(kept_bits) + (1.0 - rounds_up_from)).floor().ldexp(-kept_bits)
+  if rounded == 1.0 { (0.5, power + 1) } else { (rounded, power) }
 }
