@@ -1,9 +1,7 @@
 # Notes
 
 ## Open questions
-- **What if a slope's range is too wide for a float?** Ranges have to be finite, and widening them wasn't meant to change any refusal. The two clash where a slope on two inputs could pass 1e308. We refuse that as `too_extreme`, like any other number that a float can't hold, and don't cut the range short.
-- **Should ranges search harder with several bends, at a cost in time?** The search is local, so a range can leave out a plausible fit that it didn't find. A bend can then go unmarked, and the same data in other units can get another range. README.md has the rates. We take rule 8 to forbid only a stop that the minimum causes, and keep the speed.
-- **Should a fit be refused when a few weights dwarf the rest?** Rounding is judged by weight, so two points that are 1e20 times heavier than the others widen the ranges, and at 1e22 they hide a clear bend. We return that fit, since refusing it would also refuse exact points with negligible ones beside them.
+- **Is rule 10 kept closely enough?** The search can turn on a weight's last digit, so we round each weight's ratio to the lightest to 32 bits, and the whole fit then comes out the same. Any rounding has steps, and a factor tips about one arbitrary weight in a million over one. The search may then break a tie the other way and end elsewhere, as it did in 0.1% to 4% of fits when every digit counted. We take that to be the exempt choice between fits that tie, and have never seen it happen.
 
 ## Rules that must always hold
 1. Neighboring segments always meet.
@@ -21,9 +19,13 @@
 - An input that's exactly at a bend counts toward the minimum of only one of its two segments.
 - With no bends, the one segment is both first and last, so either flat limit makes the whole fit a constant.
 - Each point of positive weight is one observation, whatever its weight.
+- Only a weight's ratio to the lightest counts, to about nine digits.
+- While the best fit leaves a pattern, more bends are tried even after an exact fit that lost on its score.
 - The bends' ranges are in the order of the bends, at both edges, though they may overlap.
 - A fit whose lines come apart by underflow is refused as `too_extreme`. We have only seen that with xs some 150 powers of ten apart, or weights over 300.
+- A slope's range that's too wide for a float is refused as `too_extreme`, and isn't cut short.
+- With several bends, the search for ranges is local, and may depend on the units or the direction of x. README.md has its rates of misses.
 - A fit has to leave at least one degree of freedom, to measure the noise by.
 - Where the plausible values for a bend or a slope form separate stretches, its range spans all that were found.
-- Residuals count as rounding if they're within the last digit of y, or the line's rise over the last digit of x, or under 1e-10 of y's standard deviation. That's judged for all the points together, by weight. No bend is added to remove them, and ranges allow for at least that much noise.
+- Residuals count as rounding if they're within the last digit of y, or the line's rise over the last digit of x, or under 1e-10 of y's standard deviation. That's judged for all the points together, by weight, so a few points that are 1e20 times heavier than the rest may widen ranges, or hide a bend or a pattern. No bend is added to remove them, and ranges allow for at least that much noise.
 - The order of the points doesn't change the result, even in its last digit.
