@@ -35,12 +35,12 @@ fn chance_limit(input_count: Size) -> F64 { 3.0 - 3.0 / F64(input_count).sqrt() 
 fn misses(model: Model, chain: Chain) -> List<F64> {
   proved require model.allows(chain.knots)
 
-  var found = List<F64>()
+  var found = List.filled(model.inputs.count(), 0.0)
   for segment, line in model.lines(chain.knots) {
     (from, to) = model.span(chain.knots, segment)
     for index in from..to {
       input = model.inputs.at(index)
-      found.push(input.weight.sqrt() * (input.mean_y - line.height_at(input.mean_x)))
+      found[index] = input.weight.sqrt() * (input.mean_y - line.height_at(input.mean_x))
     }
   }
 

@@ -4,8 +4,8 @@
 // goes on from, and where it ends. Multiplying all weights by one number changes those digits, and
 // they're rounded away here.
 
-// How many bits of a weight's ratio to the lightest are kept.
-const kept_bits = 32
+// A weight's ratio to the lightest keeps 32 bits, so its fraction is a whole number of these.
+const step = 1.0 / 4294967296.0
 
 // A ratio goes up to the next step from this share of the way there. It isn't a half, since round
 // ratios such as 1e14 are just there, and their last digit would decide.
@@ -49,6 +49,6 @@ fn in_units(weight: F64, unit: F64) -> (F64, Int) {
     (quotient, exponent)
   }
 
-  rounded = (ratio.ldexp(kept_bits) + (1.0 - rounds_up_from)).floor().ldexp(-kept_bits)
+  rounded = (ratio / step + (1.0 - rounds_up_from)).floor() * step
   if rounded == 1.0 { (0.5, power + 1) } else { (rounded, power) }
 }
