@@ -1,7 +1,7 @@
 # Notes
 
 ## Open questions
-- **Is rule 10 kept closely enough?** The search can turn on a weight's last digit, so we round each weight's ratio to the lightest to 32 bits, and the whole fit then comes out the same. Any rounding has steps, and a factor tips about one arbitrary weight in a million over one. The search may then break a tie the other way and end elsewhere, as it did in 0.1% to 4% of fits when every digit counted. We take that to be the exempt choice between fits that tie, and have never seen it happen.
+None.
 
 ## Rules that must always hold
 1. Neighboring segments always meet.
@@ -14,12 +14,15 @@
 8. A bend's range never stops just because of the minimum of inputs.
 9. A fit that leaves a pattern is marked, and is returned only once every number of bends that the limits allow has been tried.
 10. Multiplying all weights by one number changes only the noise. The other numbers may differ by rounding, up to a millionth of their size or of their range's width. Weights that lose digits by underflow are exempt, and so is the choice between fits whose errors tie but for rounding.
+11. Apart from its strays and their mark, a fit is exactly the one that giving those points a weight of 0 would get with no strays allowed. So the rules above are about the points that were kept.
+12. Each stray misses the returned lines by more than three times the noise, divided by the root of its weight.
+13. Allowing strays never turns a fit into a refusal, or a refusal into a fit.
 
 ## Other rules
 - An input that's exactly at a bend counts toward the minimum of only one of its two segments.
 - With no bends, the one segment is both first and last, so either flat limit makes the whole fit a constant.
 - Each point of positive weight is one observation, whatever its weight.
-- Only a weight's ratio to the lightest counts, to about nine digits.
+- Only a weight's ratio to the lightest counts, to about nine digits. A factor tips about one arbitrary weight in a million over a step of that rounding, and the search may then break a tie the other way. That's the choice that rule 10 exempts.
 - While the best fit leaves a pattern, more bends are tried even after an exact fit that lost on its score.
 - The bends' ranges are in the order of the bends, at both edges, though they may overlap.
 - A fit whose lines come apart by underflow is refused as `too_extreme`. We have only seen that with xs some 150 powers of ten apart, or weights over 300.
@@ -29,3 +32,7 @@
 - Where the plausible values for a bend or a slope form separate stretches, its range spans all that were found.
 - Residuals count as rounding if they're within the last digit of y, or the line's rise over the last digit of x, or under 1e-10 of y's standard deviation. That's judged for all the points together, by weight, so a few points that are 1e20 times heavier than the rest may widen ranges, or hide a bend or a pattern. No bend is added to remove them, and ranges allow for at least that much noise.
 - The order of the points doesn't change the result, even in its last digit.
+- No more strays go than `max_strays`, or than a quarter of the points of positive weight, rounded down. The worst go first, and of identical points the earlier.
+- A stray stays if the rest couldn't be fitted without it, or if rule 12 would break. A fit is marked whenever a stray that was found stays.
+- Points at `min_inputs` neighboring inputs, or more, aren't strays if a bend would explain them.
+- A point of weight 0 is never a stray, and nor is a miss that counts as rounding.
