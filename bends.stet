@@ -9,6 +9,7 @@ part proofs/bends
 
 import ./fitting/inputs { Inputs, is_rising }
 import ./fitting/model { Knot, Model }
+import ./fitting/others
 import ./fitting/pattern
 import ./fitting/profile { Profile }
 import ./fitting/report
