@@ -9,11 +9,12 @@ part proofs/bends
 
 import ./fitting/inputs { Inputs, is_rising }
 import ./fitting/model { Knot, Model }
-import ./fitting/others
+
 import ./fitting/pattern
 import ./fitting/profile { Profile }
 import ./fitting/report
 import ./fitting/scale
+import ./fitting/screen
 import ./fitting/selection
 
 // One observation. Weights are relative precisions: a point of weight 4 is taken to be half as

@@ -69,7 +69,9 @@ fn Line.slack_at(self, x: F64) -> F64 {
 }
 
 // Forcing the line's height at x to move by d adds d² / variance to its error.
-pub fn Line.variance_at(self, x: F64) -> F64 { 1.0 / @weight + (x - @mean_x) * (x - @mean_x) / @spread }
+pub fn Line.variance_at(self, x: F64) -> F64 {
+  1.0 / @weight + (x - @mean_x) * (x - @mean_x) / @spread
+}
 
 // An anchor is a single point that stands in for this whole line, for a neighbor that has to meet
 // it at x. Missing the anchor costs the neighbor just what it would cost this line to follow.

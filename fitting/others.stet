@@ -11,6 +11,7 @@ data Piece { from: Int, to: Int, anchors: Line, fixed_slope: F64?, line: Line }
 
 pub type Others {
   inputs: Inputs,
+  min_inputs: Size,
   knots: List<Knot>,
   pieces: List<Piece>,
   // The standard deviation at a scaled weight of 1.
@@ -52,7 +53,13 @@ pub fn Others.new(take points: List<Point>, options: Options) -> Others fails Pr
 
   noise = model.variance(chain).sqrt()
   degrees_of_freedom = model.degrees_of_freedom(knots.size)
-  Others { inputs, knots, pieces, noise, degrees_of_freedom }
+  min_inputs = model.min_inputs
+  Others { inputs, min_inputs, knots, pieces, noise, degrees_of_freedom }
+}
+
+// The noise in the caller's units, in which two fits can be compared.
+pub fn Others.given_noise(self) -> F64 {
+  @inputs.y_scale.restore_deviation(@noise * @noise, @inputs.weight_scale)
 }
 
 // A point in the fit's own units.
@@ -92,13 +99,16 @@ pub fn Others.surprise(self, point: Point) -> F64 {
   if is_real { scaled_miss / @noise } else { 0.0 }
 }
 
-// The miss from a segment that's refitted without the point's input and `reach` more on each side.
-// The doubt about that segment is added, so it's large for any point that the fit leans on.
-pub fn Others.miss_from_afar(self, point: Point, reach: Size) -> F64 {
+// The miss from a segment that's refitted without the inputs around the point. The doubt about
+// that segment is added, so it's large for any point that the fit only passes by leaning on it.
+pub fn Others.miss_from_afar(self, point: Point) -> F64 {
   Point { x, y, weight } = @scaled(point)
   piece = @piece_at(x)
-  before = @inputs.xs.partition_point(input => input < x) - reach
-  after = @inputs.xs.partition_point(input => input <= x) + reach
+
+  // That's any group too small to be a segment, unless it would take up much of the data.
+  group = min(@min_inputs - 1, (@inputs.count() + 2) / 6)
+  before = @inputs.xs.partition_point(input => input < x) + 1 - group
+  after = max(before, @inputs.xs.partition_point(input => input <= x) - 1 + group)
   left = @inputs.line(piece.from, before.clamp(piece.from, piece.to))
   right = @inputs.line(after.clamp(piece.from, piece.to), piece.to)
   line = left.merged(right).merged(piece.anchors).with_slope(piece.fixed_slope)

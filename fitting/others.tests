@@ -30,7 +30,6 @@ test "two distant points that a bend reaches are only missed from afar" {
   distant: List<Point> = [Point { x: -99.0, y: 50.0 }, Point { x: -98.0, y: 50.0 }]
   others = Others.new(samples.along(20, 1.0, 1, x => 2.0 * x) + distant, Options {})
   for point in distant {
-    expect others.miss(point) < 1.0 and others.miss_from_afar(point, 0) < 2.0
-    expect others.miss_from_afar(point, 1) > 20.0
+    expect others.miss(point) < 1.0 and others.miss_from_afar(point) > 20.0
   }
 }
