@@ -11,11 +11,11 @@ data Piece { from: Int, to: Int, anchors: Line, fixed_slope: F64?, line: Line }
 
 pub type Others {
   inputs: Inputs,
-  min_inputs: Size,
+  pub readonly min_inputs: Size,
   knots: List<Knot>,
   pieces: List<Piece>,
   // The standard deviation at a scaled weight of 1.
-  noise: F64,
+  pub readonly noise: F64,
   pub readonly degrees_of_freedom: Size,
 }
   claim @pieces.size == @knots.size + 1 and @degrees_of_freedom >= 1
@@ -63,7 +63,7 @@ pub fn Others.given_noise(self) -> F64 {
 }
 
 // A point in the fit's own units.
-fn Others.scaled(self, point: Point) -> Point {
+pub fn Others.scaled(self, point: Point) -> Point {
   Point {
     x: @inputs.x_scale.apply(point.x),
     y: @inputs.y_scale.apply(point.y),
@@ -76,10 +76,13 @@ fn Others.piece_at(self, x: F64) -> Piece {
   @pieces[@knots.count(knot => knot.x < x or @inputs.xs[knot.split] == x)]
 }
 
+// The fitted y at x, in the fit's own units.
+pub fn Others.height_at(self, x: F64) -> F64 { @piece_at(x).line.height_at(x) }
+
 // How far a point is from the lines, in units of its own noise.
 pub fn Others.miss(self, point: Point) -> F64 {
   Point { x, y, weight } = @scaled(point)
-  (y - @piece_at(x).line.height_at(x)).abs() * weight.sqrt() / @noise
+  (y - @height_at(x)).abs() * weight.sqrt() / @noise
 }
 
 // The miss of a point that wasn't fitted, in standard errors. Those allow for the doubt about its

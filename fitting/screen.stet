@@ -3,6 +3,7 @@
 
 import ../bends { Options, Point, Problem }
 import ./others { Others }
+import ./runs { Runs }
 import ./student
 
 // How often clean data would lose a point, if that point were the only one held back.
@@ -75,13 +76,27 @@ fn bring_back(edit readings: [Reading], others: Others) -> Bool {
 
   least = surprises.min() else never
   limit = surprise_limit(readings.size, held_count, others.degrees_of_freedom)
-  if least > limit { return false }
+  if least > limit { return bring_back_runs(edit readings, others) }
 
   for i, surprise in surprises {
     if surprise <= sure_surprise.clamp(least, limit) { readings[i].is_held = false }
   }
 
   true
+}
+
+// Brings back points that a segment of their own would explain. Returns false if there are none.
+fn bring_back_runs(edit readings: [Reading], others: Others) -> Bool {
+  runs = Runs.new(readings.map(reading => reading.point), others)
+  var found_any = false
+  for edit reading in readings {
+    if reading.is_held and runs.explain(reading.point) {
+      reading.is_held = false
+      found_any = true
+    }
+  }
+
+  found_any
 }
 
 fn surprise_limit(point_count: Size, held_count: Size, degrees_of_freedom: Size) -> F64 {
