@@ -12,6 +12,7 @@ import ./fitting/model { Knot, Model }
 
 import ./fitting/pattern
 import ./fitting/profile { Profile }
+import ./fitting/quota
 import ./fitting/report
 import ./fitting/scale
 import ./fitting/screen
@@ -38,6 +39,8 @@ pub data Options {
   // How many more bends than the best fit so far are tried, from 1 up. Some shapes only pay off
   // when all their bends are there: a ramp takes two, a bump three and a plateau four.
   lookahead: Int = 4,
+  // The most points that may be set aside as strays. No more than a quarter of them ever are.
+  max_strays: Int = 0,
 }
 
 // An end of a segment.
@@ -66,6 +69,15 @@ pub data Bend {
   is_poorly_located: Bool,
 }
 
+// A point that was set aside, since it misses the fit of the others by far more than their noise.
+pub data Stray {
+  // Its place in the caller's list, from 0 and counting points of weight 0.
+  position: Size,
+  // Its y less the fit's prediction there.
+  miss: F64,
+}
+
+// All but the last two fields describe only the points that were kept.
 pub type Fit {
   // From the smallest x to the largest.
   pub readonly segments: List<Segment>,
@@ -79,6 +91,10 @@ pub type Fit {
   // Whether neighboring points miss the lines on the same side far more than chance allows. If so,
   // the points have a shape that the fit doesn't follow, or their noise isn't independent.
   pub readonly leaves_pattern: Bool,
+  // The points that were set aside, in the order that they were given.
+  pub readonly strays: List<Stray>,
+  // Whether more strays were found than could go, so that some are still in the fit.
+  pub readonly keeps_strays: Bool,
 }
   claim @segments.size == @bends.size + 1 and @bends.size < @scores.size
   claim every segment in @segments { segment.start.x < segment.end.x }
@@ -134,6 +150,50 @@ Problem is Shown {
 // Fits connected segments by weighted least squares, with as many bends as the points support. The
 // points may be in any order, and may share an x.
 pub fn fit(points: [Point], options: Options = Options {}) -> Fit fails Problem {
+  // All the points are fitted first, so that strays have no say in what's refused.
+  whole = fit_all(points, options)
+  if options.max_strays == 0 { return whole }
+
+  // Strays can't be told if the others are too few or too extreme to be fitted.
+  found = screen.strays(points, options) catch _ { return whole }
+
+  var going = quota.allowed(points, found, options)
+  while not going.is_empty() {
+    rest = fit_all(without(points, going), options) catch _ {
+      _ = going.pop()
+      continue
+    }
+
+    // Strays that stay add to the noise, and may leave those that went too close to the lines.
+    far = going.filter(position => rest.is_far_from(points[position]))
+    if far.size == going.size {
+      strays = going.sorted().map(position => Stray { position, miss: rest.miss(points[position]) })
+      return Fit { ..rest, strays, keeps_strays: strays.size < found.size }
+    }
+
+    going = far
+  }
+
+  Fit { ..whole, keeps_strays: not found.is_empty() }
+}
+
+fn without(points: [Point], positions: [Size]) -> List<Point> {
+  proved require every position in positions { position < points.size }
+
+  var rest = copy points
+  for position in positions { rest[position].weight = 0.0 }
+  rest
+}
+
+fn Fit.miss(self, point: Point) -> F64 { point.y - @predict(point.x) }
+
+fn Fit.is_far_from(self, point: Point) -> Bool {
+  miss = @miss(point)
+  miss.is_finite() and miss.abs() > 3.0 * @noise / point.weight.sqrt()
+}
+
+// The fit that sets nothing aside.
+fn fit_all(points: [Point], options: Options) -> Fit fails Problem {
   // Bad input is refused, and good input only for numbers that a float can't hold.
   claim if is_good(points, options) { succeeds or fails :too_extreme } else { fails }
 
@@ -200,6 +260,8 @@ pub fn fit(points: [Point], options: Options = Options {}) -> Fit fails Problem 
     scores,
     noise: report.noise(model, chain),
     leaves_pattern: pattern.is_left_by(model, chain),
+    strays: [],
+    keeps_strays: false,
   }
 }
 
@@ -236,6 +298,7 @@ fn check_options(options: Options) fails Problem {
   if options.min_inputs < 2 { fail :bad_option("min_inputs must be at least 2") }
   if (options.max_bends else 0) < 0 { fail :bad_option("max_bends can't be negative") }
   if options.lookahead < 1 { fail :bad_option("lookahead must be at least 1") }
+  if options.max_strays < 0 { fail :bad_option("max_strays can't be negative") }
   if not (0.0 < options.confidence < 1.0) { fail :bad_option("confidence must be between 0 and 1") }
   if not (options.penalty.is_finite() and options.penalty >= 0.0) {
     fail :bad_option("penalty must be finite, and can't be negative")
@@ -255,6 +318,7 @@ spec fn Options.are_good(self) -> Bool {
     and 0.0 < @confidence < 1.0
     and 0.0 <= @penalty < F64.infinity()
     and @lookahead >= 1
+    and @max_strays >= 0
 }
 
 spec fn Point.is_finite(self) -> Bool { @x.is_finite() and @y.is_finite() and @weight.is_finite() }

@@ -123,6 +123,7 @@ test "a bad option is refused" {
     Options { min_inputs: 1 },
     Options { max_bends: -1 },
     Options { lookahead: 0 },
+    Options { max_strays: -1 },
     Options { confidence: 0.0 },
     Options { confidence: 1.0 },
     Options { confidence: F64.nan() },

@@ -1,0 +1,146 @@
+// The owner's cases for setting strays aside. Their numbers are given to within 0.01.
+
+import ../bends { Fit, Options, Point, fit }
+
+fn wobble(i: Int) -> F64 { [2.0, -1.0, -3.0, 1.0, 3.0, -2.0, 0.0][i % 7] }
+
+fn wobbly(count: Size, curve: fn(F64) -> F64) -> List<Point> {
+  List.filled_by(count, i => Point { x: F64(i), y: curve(F64(i)) + wobble(i) })
+}
+
+fn daily(count: Size) -> List<Point> {
+  List.filled_by(count, i => {
+    x = F64(59 * i % 300 - 50) / 10.0
+    Point { x, y: 100.0 + 6.0 * max(0.0, 14.0 - x) + wobble(i) }
+  })
+}
+
+fn positions(found: Fit) -> List<Size> { found.strays.map(stray => stray.position) }
+
+fn check_strays(found: Fit, expected: [(Size, F64)]) {
+  expect positions(found) == expected.map(stray => stray.0) and not found.keeps_strays
+  for i, stray in found.strays { expect stray.miss.is_near(expected[i].1, 0.01) }
+}
+
+fn check_bend(found: Fit, x: F64, low: F64, high: F64) {
+  expect found.bends.size == 1
+  bend = found.bends[0]
+  expect bend.x.is_near(x, 0.01)
+  expect bend.x_range.low.is_near(low, 0.01) and bend.x_range.high.is_near(high, 0.01)
+}
+
+const bills = [
+  (-1.5, 141, 33),
+  (0.8, 121, 28),
+  (5.1, 101, 30),
+  (10.2, 165, 31),
+  (15.6, 43, 29),
+  (19.4, 38, 32),
+  (22.3, 41, 30),
+  (21.5, 37, 31),
+  (17.0, 42, 30),
+  (11.8, 60, 29),
+  (6.3, 88, 33),
+  (1.9, 119, 29),
+]
+
+test "a mistyped bill is set aside" {
+  var points = bills.map(((x, y, weight)) => Point { x, y: F64(y), weight: F64(weight) })
+  options = Options { flat_last: true, max_strays: 3 }
+  found = fit(points, options)
+  check_strays(found, [(3, 96.96)])
+  check_bend(found, 14.83, 13.61, 16.60)
+  expect found.noise.is_near(16.04, 0.01)
+
+  misled = fit(points, Options { flat_last: true })
+  check_strays(misled, [])
+  expect misled.bends.map(bend => (bend.x.round_to(2), bend.is_poorly_located)) == [(19.4, true)]
+
+  check_strays(fit([Point { x: 5.0, y: 1e6, weight: 0.0 }] + points, options), [(4, 96.96)])
+
+  points[3].y = 65.0
+  mended = fit(points, options)
+  check_strays(mended, [])
+  expect mended.bends.map(bend => bend.x.round_to(2)) == [14.58]
+}
+
+test "four bad days are set aside, or the worst of them if only one may go" {
+  var points = daily(365)
+  options = Options { flat_last: true, max_strays: 10 }
+  check_strays(fit(points, options), [])
+
+  for i, y in [0.0, 0.0, 0.0, 700.0] { points[40 + i].y = y }
+  found = fit(points, options)
+  check_strays(found, [(40, -100.04), (41, -202.56), (42, -167.18), (43, 568.19)])
+  check_bend(found, 14.0, 13.9, 14.1)
+  expect found.noise.is_near(2.01, 0.01)
+
+  misled = fit(points, Options { flat_last: true })
+  expect misled.bends.size == 4 and misled.noise.is_near(28.35, 0.01) and not misled.keeps_strays
+
+  limited = fit(points, Options { ..options, max_strays: 1 })
+  expect positions(limited) == [43] and limited.keeps_strays
+}
+
+test "a failed thermometer's reading is set aside, though a bend would reach it" {
+  var points = daily(365)
+  points[200].x = -99.0
+  found = fit(points, Options { flat_last: true, max_strays: 10 })
+  check_strays(found, [(200, -620.60)])
+  expect found.bends.size == 1 and found.segments[0].start.x == -5.0
+
+  misled = fit(points, Options { flat_last: true })
+  expect misled.bends.size == 2 and misled.bends[0].x.is_near(-4.9, 0.01)
+}
+
+test "exact points lose a stray, and nothing that's only rounding" {
+  options = Options { max_strays: 5 }
+  var points = List.filled_by(21, i => Point { x: F64(i), y: F64(i - 10).abs() })
+  check_strays(fit(points, options), [])
+  check_strays(fit(points.map(point => Point { ..point, y: 0.1 * point.x }), options), [])
+
+  points[5].y = 50.0
+  found = fit(points, options)
+  check_strays(found, [(5, 45.0)])
+  check_bend(found, 10.0, 10.0, 10.0)
+  expect found.noise.is_finite() and found.scores.all(score => score.is_finite())
+}
+
+test "a late bend, a distant point and a heavy one are no strays" {
+  late_bend = wobbly(30, x => 100.0 + 20.0 * max(0.0, x - 26.5))
+  expect fit(late_bend).bends.map(bend => bend.x.round_to(2)) == [26.44]
+
+  line = wobbly(20, x => 2.0 * x)
+  points = each(
+    late_bend,
+    line + [Point { x: 200.0, y: 410.0 }],
+    line + [Point { x: 10.5, y: 21.0, weight: 1e12 }],
+  )
+
+  expect fit(points, Options { max_strays: 5 }) == fit(points)
+}
+
+test "no more than a quarter of the points go" {
+  var points = wobbly(12, _ => 100.0)
+  for i, y in [1e3, 1e5, 1e7, 1e9] { points[1 + 3 * i].y = y }
+  found = fit(points, Options { max_strays: 100 })
+  expect positions(found) == [4, 7, 10] and found.keeps_strays
+  expect fit(points, Options { max_strays: -1 }) fails :bad_option(_)
+}
+
+test "a stray stays if the rest have too few inputs without it" {
+  points =
+    List.filled_by(14, i => Point { x: F64(i / 7), y: wobble(i) }) + [Point { x: 2.0, y: 500.0 }]
+  found = fit(points, Options { max_strays: 3 })
+  expect found.strays == [] and found.keeps_strays and found.segments[0].slope.is_near(125.0, 0.01)
+  expect fit(points, Options { max_strays: -1 }) fails :bad_option(_)
+}
+
+test "a hundred dropouts in a year of hours are set aside" {
+  var points = daily(8760)
+  dropouts = List.filled_by(100, i => 87 * i)
+  for i in dropouts { points[i].y = 0.0 }
+  found = fit(points, Options { flat_last: true, max_strays: 200 })
+  expect positions(found) == dropouts and not found.keeps_strays
+  expect found.bends.map(bend => bend.x.round_to(2)) == [14.0] and found.noise.is_near(2.0, 0.01)
+}
