@@ -190,22 +190,9 @@ test "a distant or very heavy point doesn't hide a bend" {
 
 fn Range.is_finite(self) -> Bool { @low.is_finite() and @high.is_finite() }
 
-const awkward = [0.0, -0.0, 1.0, 1.0000000000000002, 2.0, -3.0, 0.1, 0.3, 7.0, 1e9, -1e-17, 1e17]
-const wild = [1e-160, 1e160, 5e-324, F64.max_value(), -F64.max_value()]
-
-fn awkward_number(edit rng: random.Rng, wild_share: F64) -> F64 {
-  if rng.chance(wild_share) { wild[rng.below(wild.size)] } else { awkward[rng.below(awkward.size)] }
-}
-
 test "awkward numbers give a sound fit, and only wild ones are refused" (seed: u32, flats: Flats) {
-  var rng = random.new(seed), points = samples.along(3, 1.0, seed, x => x)
   wild_share = each(0.0, 0.05)
-  for _ in 0..12 {
-    x = awkward_number(edit rng, wild_share)
-    y = awkward_number(edit rng, wild_share)
-    points.push(Point { x, y, weight: awkward_number(edit rng, wild_share).abs() })
-  }
-
+  points = samples.awkward(wild_share, seed)
   options = Options { flat_first: flats.first, flat_last: flats.last, min_inputs: 2 }
   found = fit(points, options) catch problem {
     expect problem is :too_extreme and wild_share > 0.0

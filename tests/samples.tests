@@ -82,3 +82,22 @@ pub fn bell_weighted(count: Size, width: F64, seed: Int) -> List<Point> {
     Point { ..point, weight: (-0.5 * ((point.x - middle) / width).powi(2)).exp() }
   })
 }
+
+const tame = [0.0, -0.0, 1.0, 1.0000000000000002, 2.0, -3.0, 0.1, 0.3, 7.0, 1e9, -1e-17, 1e17]
+const wild = [1e-160, 1e160, 5e-324, F64.max_value(), -F64.max_value()]
+
+fn awkward_number(edit rng: random.Rng, wild_share: F64) -> F64 {
+  if rng.chance(wild_share) { wild[rng.below(wild.size)] } else { tame[rng.below(tame.size)] }
+}
+
+// Three ordinary points, and twelve of numbers that are prone to ties, overflow and underflow.
+pub fn awkward(wild_share: F64, seed: Int) -> List<Point> {
+  var rng = random.new(seed), points = along(3, 1.0, seed, x => x)
+  for _ in 0..12 {
+    x = awkward_number(edit rng, wild_share)
+    y = awkward_number(edit rng, wild_share)
+    points.push(Point { x, y, weight: awkward_number(edit rng, wild_share).abs() })
+  }
+
+  points
+}
