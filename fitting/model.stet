@@ -46,6 +46,8 @@ pub data Model {
   flat_first: Bool,
   flat_last: Bool,
   hold: Hold = :nothing,
+  // A pattern is ignored if neighboring inputs have less than this share of the error in common.
+  faintest_pattern: F64 = 0.0,
 }
 
 // Whether each knot is in its gap, and each segment has the minimum of inputs. The search and the

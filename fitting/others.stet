@@ -6,6 +6,9 @@ import ./line { Line }
 import ./model { Knot, Model }
 import ./selection
 
+// Chasing a pattern is slow, and one that's fainter than this hardly adds to the noise.
+const faintest_pattern = 0.1
+
 // A segment of the fit: its inputs from..to, and the anchors of its two neighbors.
 data Piece { from: Int, to: Int, anchors: Line, fixed_slope: F64?, line: Line }
 
@@ -37,6 +40,7 @@ pub fn Others.new(take points: List<Point>, options: Options) -> Others fails Pr
     min_inputs: min(options.min_inputs, inputs.count()),
     flat_first: options.flat_first,
     flat_last: options.flat_last,
+    faintest_pattern,
   }
 
   if not model.has_room_for(0) { fail :too_few_points }

@@ -25,6 +25,7 @@ pub fn is_left_by(model: Model, chain: Chain) -> Bool {
   }
 
   sum > chance_limit(found.size) * squares.sqrt()
+    and sum * missed_error >= model.faintest_pattern * chain.error
 }
 
 // How many standard errors independent noise passes about once in 700 times. It's lower for few

@@ -1,0 +1,81 @@
+// Checks how often just the bad readings are set aside in drawn years, and how long that takes.
+
+import bends { Fit, Options, Point }
+import math { tau }
+import random
+
+const options = Options { flat_last: true, max_strays: 20 }
+
+// Readings of a building that heats below 14 degrees, and cools above 19 at the given slope.
+fn year(count: Size, noise: F64, cooling: F64, edit rng: random.Rng) -> List<Point> {
+  weather = if count == 365 { 3.0 } else { 1.0 }
+  List.filled_by(count, i => {
+    x = (12.0 - 11.0 * (tau * F64(i) / F64(count)).cos() + weather * rng.normal()).round_to(1)
+    y = 100.0 + 6.0 * max(0.0, 14.0 - x) + cooling * max(0.0, x - 19.0)
+    Point { x, y: y + noise * rng.normal() }
+  })
+}
+
+fn check_share(what: Str, outcomes: [Bool], low: F64, high: F64) {
+  share = F64(outcomes.count(outcome => outcome)) / F64(outcomes.size)
+  Console.print("{what}: {share.to_fixed(3)}")
+  if not (low <= share <= high) { panic("that share is out of bounds") }
+}
+
+// Each year's fit, and whether its strays are just the readings that were made 0 or double.
+fn spoiled_years(year_count: Size, count: Size, bad_count: Size) -> List<(Fit, Bool)> {
+  List.filled_by(year_count, seed => {
+    var rng = random.new(seed), order = List.filled_by(count, i => i)
+    var points = year(count, 6.0, 0.0, edit rng)
+    rng.shuffle(edit order)
+    bad = order[..bad_count].sorted()
+    for i in bad {
+      points[i].y *= if rng.chance(0.5) { 0.0 } else { 2.0 }
+    }
+
+    fit = bends.fit(points, options)
+    is_right = fit.strays.map(stray => Int(stray.position)) == bad and not fit.keeps_strays
+    (fit, is_right)
+  })
+}
+
+fn check_rates() {
+  for (count, year_count) in [(12, 2000), (36, 200), (365, 60)] {
+    years = spoiled_years(year_count, count, 0)
+    check_share("{count} clean readings lose none", years.map(year => year.1), 0.95, 1.0)
+  }
+
+  check_share("just 1 bad in 12 goes", spoiled_years(2000, 12, 1).map(year => year.1), 0.85, 1.0)
+  for bad_count in [4, 15] {
+    years = spoiled_years(40, 365, bad_count)
+    check_share("just {bad_count} bad in 365 go", years.map(year => year.1), 0.9, 1.0)
+    holds_truth = years.map(((fit, _)) => fit.bends is [bend] and bend.x_range.has(14.0))
+    check_share("  one bend, whose range holds 14", holds_truth, 0.9, 1.0)
+  }
+
+  losses = List.filled_by(2000, seed => {
+    var rng = random.new(seed)
+    not bends.fit(year(12, 3.0, 8.0, edit rng), Options { max_strays: 20 }).strays.is_empty()
+  })
+
+  check_share("12 clean readings with two bends lose one", losses, 0.0, 0.1)
+}
+
+fn check_time() {
+  points = List.filled_by(8760, i => {
+    x = F64(59 * i % 300 - 50) / 10.0
+    y = 100.0 + 6.0 * max(0.0, 14.0 - x) + [2.0, -1.0, -3.0, 1.0, 3.0, -2.0, 0.0][i % 7]
+    Point { x, y: if i % 87 == 0 and i <= 8613 { 0.0 } else { y } }
+  })
+
+  start = Clock.monotonic()
+  fit = bends.fit(points, Options { ..options, max_strays: 200 })
+  took = Clock.monotonic() - start
+  Console.print("a year of hours lost {fit.strays.size} points in {took}")
+  if fit.strays.size != 100 or took >= 2s { panic("it should lose 100 in under 2 s") }
+}
+
+fn main() {
+  check_time()
+  check_rates()
+}
