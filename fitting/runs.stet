@@ -19,7 +19,7 @@ const curve_share = 0.05
 const close_share = 0.25
 
 // A run is spread out if no gap is more than this share of its width.
-const widest_gap_share = 0.75
+const widest_gap_share = 0.7
 
 // An input, by its point that's nearest to the fit. All this is in the fit's own units.
 data Input { point: Point, height: F64, is_off: Bool }
@@ -29,7 +29,7 @@ fn Input.miss(self) -> F64 { @point.y - @height }
 // The inputs of a run that are on one side of the point.
 data Side {
   line: Line = Line {},
-  are_off: Bool = true,
+  off_count: Size = 0,
   widest_gap: F64 = 0.0,
   least_weight: F64 = F64.infinity(),
 }
@@ -70,8 +70,8 @@ pub fn Runs.explain(self, given: Point) -> Bool {
   @has_run(near, if worst < at { at - 1 } else { at })
 }
 
-// A run has the minimum of inputs, if bends could join it to the fit. With twice as many there's
-// room to get to it and back, wherever it is.
+// A run has the minimum of inputs, if it doesn't jump back to the fit at either end. With twice as
+// many it may, since there's room for bends to follow it.
 fn Runs.has_run(self, inputs: [Input], at: Int) -> Bool {
   least = @others.min_inputs
   (lefts, rights) = (sides(inputs, at, -1), sides(inputs, at, 1))
@@ -81,8 +81,13 @@ fn Runs.has_run(self, inputs: [Input], at: Int) -> Bool {
       (first, last) = (at - left_count, at - left_count + size - 1)
       width = inputs[last].point.x - inputs[first].point.x
       line = @line_of_run(inputs[at], left, right, size, width) else continue
-      if size > least
-          or is_joined(line, inputs.get(first - 1), inputs.get(last + 1), inputs[at].miss()) {
+
+      // A point whose neighbors are on the fit, and lead to it, is just a corner that the fit cuts.
+      if size > least or left.off_count + right.off_count == 0 { return true }
+
+      miss = inputs[at].miss()
+      if not (jumps_back(inputs, first, -1, line, miss)
+          or jumps_back(inputs, last, 1, line, miss)) {
         return true
       }
     }
@@ -106,20 +111,21 @@ fn Runs.line_of_run(self, own: Input, left: Side, right: Side, size: Int, width:
   // be spread out, and to lead to the point without its help.
   is_spread = max(left.widest_gap, right.widest_gap) <= widest_gap_share * width
   is_led_to = (y - neighbors.height_at(x)).abs() <= close_share * own.miss().abs()
-  is_borne_out = (left.are_off and right.are_off) or (is_spread and is_led_to)
+  is_borne_out = left.off_count + right.off_count == size - 1 or (is_spread and is_led_to)
   if is_straight and is_borne_out { line } else { none }
 }
 
-// Whether a run leaves the fit by a bend, and doesn't jump back to it at its other end.
-fn is_joined(line: Line, before: Input?, after: Input?, miss: F64) -> Bool {
-  ends = [before, after].filter_map(end => end)
-  ends.any(end => end.is_met_by(line, miss))
-    and ends.all(end => end.is_off or end.is_met_by(line, miss))
-}
+// Whether the inputs past a run's end keep to its line, and are then on the fit before the line has
+// come close to that.
+fn jumps_back(inputs: [Input], end: Int, direction: Int, line: Line, miss: F64) -> Bool {
+  for step in 1..inputs.size {
+    input = inputs.get(end + direction * step) else break
+    height = line.height_at(input.point.x)
+    if not input.is_off { return (height - input.height) / miss > close_share }
+    if (height - input.point.y).abs() > close_share * miss.abs() { break }
+  }
 
-// Whether a line that misses the fit has come close to it by this input, or crossed it.
-fn Input.is_met_by(self, line: Line, miss: F64) -> Bool {
-  (line.height_at(@point.x) - @height) / miss <= close_share
+  false
 }
 
 // The nearest 0, 1, 2 and so on inputs in one direction.
@@ -132,7 +138,7 @@ fn sides(inputs: [Input], at: Int, direction: Int) -> List<Side> {
     nearer = found[step - 1]
     found.push(Side {
       line: nearer.line.merged(Line.of_point(x, y, weight)),
-      are_off: nearer.are_off and input.is_off,
+      off_count: nearer.off_count + Int(input.is_off),
       widest_gap: max(nearer.widest_gap, gap),
       least_weight: min(nearer.least_weight, weight),
     })

@@ -48,3 +48,9 @@ test "wild neighbors that don't line up go" {
   for i, y in [300.0, 900.0, 400.0, 1500.0, 200.0, 800.0, 500.0] { points[20 + i].y = y }
   expect screen.strays(points, Options {}).sorted() == [20, 21, 22, 23, 24, 25, 26]
 }
+
+test "the point next to a bend stays, though the fit without it cuts the corner" {
+  points = samples.along(17, 0.0, 1, x => max(x, 2.58))
+  others = Others.new(points[..2] + points[3..], Options {})
+  expect others.surprise(points[2]) > off_from and Runs.new(points, others).explain(points[2])
+}

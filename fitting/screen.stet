@@ -16,6 +16,9 @@ const worthwhile_cut = 0.7
 // surprising than this wait until the rest have come back.
 const sure_surprise = 6.0
 
+// A point that was kept is tried again if it misses by this many times its noise.
+const retrial_miss = 2.0
+
 type Reading { position: Size, point: Point, is_held: Bool = false }
   where point.weight > 0.0 and point.x.is_finite() and point.y.is_finite()
 
@@ -42,14 +45,38 @@ pub fn strays(points: [Point], options: Options) -> List<Size> fails Problem {
     if round > 0 and not (others.given_noise() < worthwhile_cut * noise_before) { break }
   }
 
+  others = settle(edit readings, others, options)
+
+  // Two thirds of the points may be too few to follow many bends, and a poor fit lets strays back
+  // in. So the points that miss most get another trial, with nearly all the others to judge them.
   for _ in 0..readings.size {
-    if not bring_back(edit readings, others) { break }
-    if not readings.any(reading => reading.is_held) { return [] }
-    others = fit_of_others(readings, options)
+    held_before = held_count(readings)
+    for edit reading in readings {
+      if others.miss(reading.point) > retrial_miss { reading.is_held = true }
+    }
+
+    if held_count(readings) == held_before { break }
+    others = settle(edit readings, fit_of_others(readings, options), options)
+    if held_count(readings) <= held_before { break }
   }
 
   held = readings.filter(reading => reading.is_held)
   held.sorted_by(reading => -others.miss(reading.point)).map(reading => reading.position)
+}
+
+fn held_count(readings: [Reading]) -> Size { readings.count(reading => reading.is_held) }
+
+// Brings points back and refits until no more agree. It returns the last fit.
+fn settle(edit readings: [Reading], take start: Others, options: Options) -> Others fails Problem {
+  proved require options.min_inputs >= 1
+
+  var others = start
+  for _ in 0..readings.size {
+    if not bring_back(edit readings, others) { break }
+    others = fit_of_others(readings, options)
+  }
+
+  others
 }
 
 fn fit_of_others(readings: [Reading], options: Options) -> Others fails Problem {
@@ -71,11 +98,11 @@ fn bring_back(edit readings: [Reading], others: Others) -> Bool {
     if reading.is_held { others.surprise(reading.point) } else { F64.infinity() }
   })
 
-  held_count = readings.count(reading => reading.is_held)
-  if held_count == 0 { return false }
+  held = held_count(readings)
+  if held == 0 { return false }
 
   least = surprises.min() else never
-  limit = surprise_limit(readings.size, held_count, others.degrees_of_freedom)
+  limit = surprise_limit(readings.size, held, others.degrees_of_freedom)
   if least > limit { return bring_back_runs(edit readings, others) }
 
   for i, surprise in surprises {
@@ -99,7 +126,7 @@ fn bring_back_runs(edit readings: [Reading], others: Others) -> Bool {
   found_any
 }
 
-fn surprise_limit(point_count: Size, held_count: Size, degrees_of_freedom: Size) -> F64 {
-  chance = false_alarm_rate / F64(point_count) / F64(held_count)
+fn surprise_limit(point_count: Size, held: Size, degrees_of_freedom: Size) -> F64 {
+  chance = false_alarm_rate / F64(point_count) / F64(held)
   student.critical_value(1.0 - max(chance, 1e-12), degrees_of_freedom)
 }

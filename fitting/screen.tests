@@ -39,3 +39,10 @@ test "points that share an x are judged one by one, however few the inputs are" 
   for i in [7, 20] { points[i].y += 25.0 }
   expect strays(points, Options { min_inputs: 2 }).sorted() == [7, 20]
 }
+
+test "a stray is found among more bends than two thirds of the points could follow" {
+  var points = samples.zigzag(40, 7, 0.1, 1)
+  at = each(7, 18, 32)
+  points[at].y += 2.0
+  expect strays(points, Options {}) == [at]
+}
