@@ -49,15 +49,13 @@ pub fn strays(points: [Point], options: Options) -> List<Size> fails Problem {
 
   // Two thirds of the points may be too few to follow many bends, and a poor fit lets strays back
   // in. So the points that miss most get another trial, with nearly all the others to judge them.
-  for _ in 0..readings.size {
-    held_before = held_count(readings)
-    for edit reading in readings {
-      if others.miss(reading.point) > retrial_miss { reading.is_held = true }
-    }
+  held_before = held_count(readings)
+  for edit reading in readings {
+    if others.miss(reading.point) > retrial_miss { reading.is_held = true }
+  }
 
-    if held_count(readings) == held_before { break }
+  if held_count(readings) > held_before {
     others = settle(edit readings, fit_of_others(readings, options), options)
-    if held_count(readings) <= held_before { break }
   }
 
   held = readings.filter(reading => reading.is_held)
@@ -105,8 +103,10 @@ fn bring_back(edit readings: [Reading], others: Others) -> Bool {
   limit = surprise_limit(readings.size, held, others.degrees_of_freedom)
   if least > limit { return bring_back_runs(edit readings, others) }
 
+  // Taking those that nearly tie with the least keeps long data from needing a fit for each.
+  bar = min(limit, max(sure_surprise, 1.25 * least))
   for i, surprise in surprises {
-    if surprise <= sure_surprise.clamp(least, limit) { readings[i].is_held = false }
+    if surprise <= bar { readings[i].is_held = false }
   }
 
   true
