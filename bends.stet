@@ -102,6 +102,7 @@ pub type Fit {
   claim every segment in @segments { segment.start.is_finite() and segment.end.is_finite() }
   claim every segment in @segments { segment.slope_range.is_finite_around(segment.slope) }
   claim @noise.is_finite() and @noise >= 0.0 and every score in @scores { score.is_finite() }
+  claim every stray in @strays { stray.miss.is_finite() }
   // A bend's range holds it, and is within the data.
   claim every bend in @bends {
     bend.x_range.is_finite_around(bend.x)
@@ -150,8 +151,45 @@ Problem is Shown {
 // Fits connected segments by weighted least squares, with as many bends as the points support. The
 // points may be in any order, and may share an x.
 pub fn fit(points: [Point], options: Options = Options {}) -> Fit fails Problem {
+  // Bad input is refused, and good input only for numbers that a float can't hold.
+  claim if is_good(points, options) { succeeds or fails :too_extreme } else { fails }
+
+  // Each other refusal gives a true reason.
+  claim if fails :not_finite(i) { points.get(i) is some(point) and not point.is_finite() }
+  claim if fails :negative_weight(i) { points.get(i) is some(point) and point.weight < 0.0 }
+  claim if fails :bad_option(_) { not options.are_good() }
+  claim if fails :too_few_inputs { distinct_xs(points).size < options.min_inputs }
+  claim if fails :too_few_points { not can_measure_noise(points, options) }
+
+  // Allowing strays doesn't change what's refused.
+  claim succeeds == (fit_all(points, options) succeeds)
+
+  // But for the strays and their mark, it's the fit that giving them a weight of 0 would get.
+  claim if succeeds {
+    result.is_same_as(fit_all(kept(points, result.strays), options))
+  }
+
+  claim if succeeds { result.keeps_limits(kept(points, result.strays), options) }
+
+  claim if succeeds {
+    result.strays.size <= min(options.max_strays, points.count(point => point.weight > 0.0) / 4)
+  }
+
+  claim if succeeds and options.max_strays == 0 { not result.keeps_strays }
+
+  // Each stray had a say, and is far from the lines.
+  claim if succeeds {
+    every stray in result.strays {
+      points.get(stray.position) is some(point)
+        and point.weight > 0.0
+        and stray.miss == point.y - result.predict(point.x)
+        and stray.miss.abs() > 3.0 * result.noise / point.weight.sqrt()
+    }
+  }
+
   // All the points are fitted first, so that strays have no say in what's refused.
   whole = fit_all(points, options)
+  prove identical(kept(points, whole.strays), points)
   if options.max_strays == 0 { return whole }
 
   // Strays can't be told if the others are too few or too extreme to be fitted.
@@ -159,7 +197,12 @@ pub fn fit(points: [Point], options: Options = Options {}) -> Fit fails Problem 
 
   var going = quota.allowed(points, found, options)
   while not going.is_empty() {
-    rest = fit_all(without(points, going), options) catch _ {
+    invariant going.size <= min(options.max_strays, points.count(point => point.weight > 0.0) / 4)
+    invariant every position in going { position < points.size and points[position].weight > 0.0 }
+    decreases going.size
+
+    positions = going.sorted()
+    rest = fit_all(without(points, positions), options) catch _ {
       _ = going.pop()
       continue
     }
@@ -167,7 +210,11 @@ pub fn fit(points: [Point], options: Options = Options {}) -> Fit fails Problem 
     // Strays that stay add to the noise, and may leave those that went too close to the lines.
     far = going.filter(position => rest.is_far_from(points[position]))
     if far.size == going.size {
-      strays = going.sorted().map(position => Stray { position, miss: rest.miss(points[position]) })
+      strays = positions.map(position => Stray { position, miss: rest.miss(points[position]) })
+      prove every position in positions { rest.is_far_from(points[position]) }
+      prove every position in positions { strays.any(stray => stray.position == position) }
+      prove every stray in strays { positions.has(stray.position) }
+      prove identical(kept(points, strays), without(points, positions))
       return Fit { ..rest, strays, keeps_strays: strays.size < found.size }
     }
 
@@ -179,6 +226,10 @@ pub fn fit(points: [Point], options: Options = Options {}) -> Fit fails Problem 
 
 fn without(points: [Point], positions: [Size]) -> List<Point> {
   proved require every position in positions { position < points.size }
+  claim result.size == points.size
+  claim every i, point in points {
+    identical(result[i], if positions.has(i) { Point { ..point, weight: 0.0 } } else { point })
+  }
 
   var rest = copy points
   for position in positions { rest[position].weight = 0.0 }
@@ -204,22 +255,8 @@ fn fit_all(points: [Point], options: Options) -> Fit fails Problem {
   claim if fails :too_few_inputs { distinct_xs(points).size < options.min_inputs }
   claim if fails :too_few_points { not can_measure_noise(points, options) }
 
-  claim if succeeds and options.max_bends is some(most) { result.bends.size <= most }
-
-  // A fit that leaves a pattern has been compared with every number of bends that's allowed.
-  claim if succeeds and result.leaves_pattern {
-    every count in 1..points.size {
-      if allows_bends(points, options, count) { count < result.scores.size }
-    }
-  }
-
-  claim if succeeds { spans(result.segments, distinct_xs(points)) }
-  claim if succeeds {
-    covers_enough(result.segments, distinct_xs(points), options.min_inputs)
-  }
-
-  claim if succeeds and options.flat_first { result.segments[0].is_flat() }
-  claim if succeeds and options.flat_last { result.segments[result.bends.size].is_flat() }
+  claim if succeeds { result.keeps_limits(points, options) }
+  claim if succeeds { result.strays.is_empty() and not result.keeps_strays }
 
   check_options(options)
   check_points(points)
@@ -355,6 +392,41 @@ fn check_points(points: [Point]) fails Problem {
     }
 
     if point.weight < 0.0 { fail :negative_weight(i) }
+  }
+}
+
+// The points, with a weight of 0 for each stray.
+spec fn kept(points: [Point], strays: [Stray]) -> [Point] {
+  range_list(0, points.size).map(i => {
+    if strays.any(stray => stray.position == i) {
+      Point { ..points[i], weight: 0.0 }
+    } else {
+      points[i]
+    }
+  })
+}
+
+spec fn Fit.is_same_as(self, other: Fit) -> Bool {
+  identical(@segments, other.segments)
+    and identical(@bends, other.bends)
+    and identical(@scores, other.scores)
+    and identical(@noise, other.noise)
+    and @leaves_pattern == other.leaves_pattern
+}
+
+spec fn Fit.keeps_limits(self, points: [Point], options: Options) -> Bool {
+  @bends.size <= (options.max_bends else @bends.size)
+    and spans(@segments, distinct_xs(points))
+    and covers_enough(@segments, distinct_xs(points), options.min_inputs)
+    and (not options.flat_first or @segments[0].is_flat())
+    and (not options.flat_last or @segments[@bends.size].is_flat())
+    and (not @leaves_pattern or @has_tried_all(points, options))
+}
+
+// Whether the fit has been compared with every number of bends that's allowed.
+spec fn Fit.has_tried_all(self, points: [Point], options: Options) -> Bool {
+  every count in 1..points.size {
+    if allows_bends(points, options, count) { count < @scores.size }
   }
 }
 

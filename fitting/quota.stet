@@ -6,6 +6,9 @@ import ../bends { Options, Point }
 // point at an input that the rest need.
 pub fn allowed(points: [Point], worst_first: [Size], options: Options) -> List<Size> {
   proved require every position in worst_first { position < points.size }
+  proved require options.max_strays >= 0
+  claim result.size <= min(options.max_strays, points.count(point => point.weight > 0.0) / 4)
+  claim every position in result { worst_first.has(position) }
 
   xs = points.filter(point => point.weight > 0.0).map(point => point.x).sorted()
   most = min(options.max_strays, xs.size / 4)

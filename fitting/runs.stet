@@ -73,6 +73,8 @@ pub fn Runs.explain(self, given: Point) -> Bool {
 // A run has the minimum of inputs, if it doesn't jump back to the fit at either end. With twice as
 // many it may, since there's room for bends to follow it.
 fn Runs.has_run(self, inputs: [Input], at: Int) -> Bool {
+  proved require 0 <= at < inputs.size
+
   least = @others.min_inputs
   (lefts, rights) = (sides(inputs, at, -1), sides(inputs, at, 1))
   for size in [least, 2 * least] {
@@ -102,7 +104,7 @@ fn Runs.line_of_run(self, own: Input, left: Side, right: Side, size: Int, width:
   neighbors = left.line.merged(right.line)
   line = neighbors.merged(Line.of_point(x, y, weight))
 
-  noise_error = @others.noise.powi(2) * (@straight_limit.powi(2) + 2.0 * F64(size - 3))
+  noise_error = @others.noise.powi(2) * (@straight_limit.powi(2) + 2.0 * (F64(size) - 3.0))
   least_weight = min(weight, min(left.least_weight, right.least_weight))
   curve_error = least_weight * (curve_share * line.slope * width).powi(2)
   is_straight = line.error <= max(noise_error, curve_error)
@@ -111,13 +113,15 @@ fn Runs.line_of_run(self, own: Input, left: Side, right: Side, size: Int, width:
   // be spread out, and to lead to the point without its help.
   is_spread = max(left.widest_gap, right.widest_gap) <= widest_gap_share * width
   is_led_to = (y - neighbors.height_at(x)).abs() <= close_share * own.miss().abs()
-  is_borne_out = left.off_count + right.off_count == size - 1 or (is_spread and is_led_to)
+  is_borne_out = left.off_count + right.off_count + 1 == size or (is_spread and is_led_to)
   if is_straight and is_borne_out { line } else { none }
 }
 
 // Whether the inputs past a run's end keep to its line, and are then on the fit before the line has
 // come close to that.
 fn jumps_back(inputs: [Input], end: Int, direction: Int, line: Line, miss: F64) -> Bool {
+  proved require 0 <= end < inputs.size and (direction == 1 or direction == -1)
+
   for step in 1..inputs.size {
     input = inputs.get(end + direction * step) else break
     height = line.height_at(input.point.x)
@@ -130,8 +134,14 @@ fn jumps_back(inputs: [Input], end: Int, direction: Int, line: Line, miss: F64) 
 
 // The nearest 0, 1, 2 and so on inputs in one direction.
 fn sides(inputs: [Input], at: Int, direction: Int) -> List<Side> {
+  proved require 0 <= at < inputs.size and (direction == 1 or direction == -1)
+  claim result.size <= if direction == 1 { inputs.size - at } else { at + 1 }
+
   var found: List<Side> = [Side {}]
   for step in 1..inputs.size {
+    invariant found.size == step and found[step - 1].off_count < step
+    invariant step <= if direction == 1 { inputs.size - at } else { at + 1 }
+
     input = inputs.get(at + direction * step) else break
     Point { x, y, weight } = input.point
     gap = (x - inputs[at + direction * (step - 1)].point.x).abs()

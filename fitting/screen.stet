@@ -22,10 +22,18 @@ const retrial_miss = 2.0
 type Reading { position: Size, point: Point, is_held: Bool = false }
   where point.weight > 0.0 and point.x.is_finite() and point.y.is_finite()
 
+spec fn have_same_positions(readings: [Reading], others: [Reading]) -> Bool {
+  readings.size == others.size
+    and every i in 0..readings.size { readings[i].position == others[i].position }
+}
+
 // The positions of the strays, worst first. It fails if some of the points are too extreme to fit.
 pub fn strays(points: [Point], options: Options) -> List<Size> fails Problem {
   proved require options.min_inputs >= 1
   proved require every point in points { point.x.is_finite() and point.y.is_finite() }
+  claim if succeeds {
+    every position in result { position < points.size and points[position].weight > 0.0 }
+  }
 
   var readings = List<Reading>()
   for position, point in points {
@@ -34,11 +42,17 @@ pub fn strays(points: [Point], options: Options) -> List<Size> fails Problem {
 
   // The sorts are stable, so the caller's order only decides among identical points.
   readings.sort_by(reading => (reading.point.x, reading.point.y, reading.point.weight))
+  spec sorted = readings
+  prove every reading in sorted {
+    reading.position < points.size and points[reading.position].weight > 0.0
+  }
 
   var others = fit_of_others(readings, options)
 
   // A huge stray hides lesser ones until it has gone.
   for round in 0..readings.size {
+    invariant have_same_positions(readings, sorted)
+
     noise_before = others.given_noise()
     hold_back_worst(edit readings, others)
     others = fit_of_others(readings, options)
@@ -49,13 +63,12 @@ pub fn strays(points: [Point], options: Options) -> List<Size> fails Problem {
 
   // Two thirds of the points may be too few to follow many bends, and a poor fit lets strays back
   // in. So the points that miss most get another trial, with nearly all the others to judge them.
-  held_before = held_count(readings)
-  for edit reading in readings {
-    if others.miss(reading.point) > retrial_miss { reading.is_held = true }
+  if hold_back_doubtful(edit readings, others) {
+    others = settle(edit readings, fit_of_others(readings, options), options)
   }
 
-  if held_count(readings) > held_before {
-    others = settle(edit readings, fit_of_others(readings, options), options)
+  prove every reading in readings {
+    reading.position < points.size and points[reading.position].weight > 0.0
   }
 
   held = readings.filter(reading => reading.is_held)
@@ -67,9 +80,12 @@ fn held_count(readings: [Reading]) -> Size { readings.count(reading => reading.i
 // Brings points back and refits until no more agree. It returns the last fit.
 fn settle(edit readings: [Reading], take start: Others, options: Options) -> Others fails Problem {
   proved require options.min_inputs >= 1
+  claim have_same_positions(readings, old readings)
 
   var others = start
   for _ in 0..readings.size {
+    invariant have_same_positions(readings, old readings)
+
     if not bring_back(edit readings, others) { break }
     others = fit_of_others(readings, options)
   }
@@ -85,13 +101,29 @@ fn fit_of_others(readings: [Reading], options: Options) -> Others fails Problem 
 
 // Holds back the third of the points that miss by most, and no others.
 fn hold_back_worst(edit readings: [Reading], others: Others) {
+  claim have_same_positions(readings, old readings)
+
   var ranked = List.filled_by(readings.size, i => (i, others.miss_from_afar(readings[i].point)))
   ranked.sort_by(((_, miss)) => -miss)
   for rank, (i, _) in ranked { readings[i].is_held = rank < readings.size / 3 }
 }
 
+// Also holds back the points that are due another trial. Returns false if there are none.
+fn hold_back_doubtful(edit readings: [Reading], others: Others) -> Bool {
+  claim have_same_positions(readings, old readings)
+
+  held_before = held_count(readings)
+  for edit reading in readings {
+    if others.miss(reading.point) > retrial_miss { reading.is_held = true }
+  }
+
+  held_count(readings) > held_before
+}
+
 // Brings back points that agree with the others. Returns false if none does.
 fn bring_back(edit readings: [Reading], others: Others) -> Bool {
+  claim have_same_positions(readings, old readings)
+
   surprises = readings.map(reading => {
     if reading.is_held { others.surprise(reading.point) } else { F64.infinity() }
   })
@@ -114,6 +146,8 @@ fn bring_back(edit readings: [Reading], others: Others) -> Bool {
 
 // Brings back points that a segment of their own would explain. Returns false if there are none.
 fn bring_back_runs(edit readings: [Reading], others: Others) -> Bool {
+  claim have_same_positions(readings, old readings)
+
   runs = Runs.new(readings.map(reading => reading.point), others)
   var found_any = false
   for edit reading in readings {
@@ -126,7 +160,13 @@ fn bring_back_runs(edit readings: [Reading], others: Others) -> Bool {
   found_any
 }
 
+// The surprise that a point has to pass to be a stray. It's higher when many are held back, since
+// the noise of the rest is then likelier to be low by chance.
 fn surprise_limit(point_count: Size, held: Size, degrees_of_freedom: Size) -> F64 {
+  proved require point_count >= 1 and held >= 1 and degrees_of_freedom >= 1
+
   chance = false_alarm_rate / F64(point_count) / F64(held)
+
+  // Much less would be lost to rounding.
   student.critical_value(1.0 - max(chance, 1e-12), degrees_of_freedom)
 }
