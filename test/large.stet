@@ -1,16 +1,23 @@
 // Fits 200,000 points, which would take hours if any step were quadratic in them.
 
-import bends { Point }
+import bends { Options, Point }
 import random
 
 fn main() {
   var rng = random.new(1)
-  points = List.filled_by(200_000, _ => {
+  var points = List.filled_by(200_000, _ => {
     x = rng.float()
     Point { x, y: x.clamp(0.41, 0.73) + 0.05 * rng.normal() }
   })
 
   if bends.fit(points).bends.map(bend => bend.x.round_to(2)) != [0.41, 0.73] {
     panic("the two bends weren't found")
+  }
+
+  dropouts = List.filled_by(1000, i => 200 * i)
+  for i in dropouts { points[i].y = -1.0 }
+  fit = bends.fit(points, Options { max_strays: 2000 })
+  if fit.strays.map(stray => Int(stray.position)) != dropouts or fit.bends.size != 2 {
+    panic("the dropouts weren't set aside")
   }
 }
