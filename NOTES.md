@@ -1,7 +1,8 @@
 # Notes
 
 ## Open questions
-None.
+- **Should points be judged against uneven noise?** We take the weights to describe the noise. So where half of the points lie exactly on a line, as use that's 0 all summer does, many good points among the rest can be set aside. Judging each point by its neighbors' scatter would keep them, but would also keep a burst of garbage, and the owner asked that strays not hide each other.
+- **When is a run of dropouts a real level?** No one bend explains it, but several nearly do. We set a run that jumps away from the fit aside if it has fewer than twice `min_inputs` inputs, and keep a longer one.
 
 ## Rules that must always hold
 1. Neighboring segments always meet.
@@ -36,3 +37,5 @@ None.
 - A stray stays if the rest couldn't be fitted without it, or if rule 12 would break. A fit is marked whenever a stray that was found stays.
 - Points at `min_inputs` neighboring inputs, or more, aren't strays if a bend would explain them.
 - A point of weight 0 is never a stray, and nor is a miss that counts as rounding.
+- Points that line up with their neighbors stay even if `max_bends` or a flat end keeps the fit from following them.
+- A stray whose miss is too large for a float stays, and the fit is marked. If the search for strays can't fit the others at all, none go, and there's no mark.

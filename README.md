@@ -24,7 +24,7 @@ fn main() {
 That prints `Bend at 22.9 (22.1 to 23.6)`. [demo/main.stet](demo/main.stet) fits a year of heating bills, with weights. Build it with `stet build demo/main.stet -o tmp/demo`.
 
 ## What goes in
-`fit(points, options)` takes points in any order, and they may share an x. A point's `weight` is 1 unless you give one. Weights are relative precisions, so the mean of four readings has four times the weight of one, and multiplying them all by one number changes only `noise`. A point of weight 0 is left out. To pin the line to a point, 1e12 times the usual weight is plenty, and 1e20 or more can hide a bend.
+`fit(points, options)` takes points in any order, and they may share an x. A point's `weight` is 1 unless you give one. Weights are relative precisions, so the mean of four readings has four times the weight of one, and multiplying them all by one number changes only `noise`. A point of weight 0 is left out. To pin the line to a point, 1e12 times the usual weight is plenty, and 1e20 or more can hide a bend. If you allow strays, a pinned point that disagrees with the rest may be set aside like any other.
 
 | Option | Default | Meaning |
 |-|-|-|
@@ -34,8 +34,9 @@ That prints `Bend at 22.9 (22.1 to 23.6)`. [demo/main.stet](demo/main.stet) fits
 | `confidence` | 0.95 | How often a range should hold the true value. |
 | `penalty` | 2.0 | Each bend adds this many times ln(number of points) to the score. Raise it for fewer bends. |
 | `lookahead` | 4 | How many more bends than the best fit so far are tried. While that fit leaves a pattern, the search goes on regardless, as far as `max_bends` and the data allow. |
+| `max_strays` | 0 | The most points that may be set aside as [strays](#strays). At 0, none are looked for. |
 
-It fails with a `Problem` for a number that isn't finite, a negative weight, a bad option, too little data, or numbers so extreme that a float can't hold the fit.
+It fails with a `Problem` for a number that isn't finite, a negative weight, a bad option, too little data, or numbers so extreme that a float can't hold the fit. Allowing strays doesn't change what's refused.
 
 ## What comes out
 | In a `Fit` | Meaning |
@@ -45,6 +46,8 @@ It fails with a `Problem` for a number that isn't finite, a negative weight, a b
 | `scores` | The penalized score with 0 bends, 1 bend and so on. The lowest won. |
 | `noise` | The estimated standard deviation of y at a point of weight 1. |
 | `leaves_pattern` | Neighboring points miss the lines on the same side far more than chance allows. See below for what to do. |
+| `strays` | The points that were set aside, in the order that you gave them. Each has its `position` in your list, from 0, and its `miss`, which is `y - fit.predict(x)`. The rows above describe only the points that were kept. |
+| `keeps_strays` | More strays were found than could go, so some are still in the fit. See below for what to do. |
 | `predict(x)` | The fitted y. Beyond the data, the nearest segment carries on. |
 
 ### If a fit leaves a pattern
@@ -52,6 +55,65 @@ It's still the best by the score, and every number of bends that your limits all
 - **The shape has more bends than were allowed.** If `scores` has `max_bends + 1` entries, raise `max_bends` or set it to `none`. Otherwise the data had no room for more, and a lower `min_inputs` may help.
 - **An option holds the fit back,** such as a flat end that isn't flat, or a high `penalty`.
 - **It's a smooth curve, or the readings drift together.** More bends would only chase it. Transform y, average the readings over longer periods, or use another kind of model. Bills that repeat each year are better fitted against the temperature than against the month.
+
+## Strays
+One mistyped bill or dropped reading can add bends and widen ranges. Set `max_strays` to fit without such points, and to learn which they were.
+
+```stet
+import local/bends { Options, Point }
+
+fn main() {
+  // The bills from above, but 40 was typed as 400.
+  usage = [30.0, 31.0, 29.0, 30.0, 33.0, 400.0, 44.0, 52.0, 57.0]
+  points = List.filled_by(usage.size, i => Point { x: F64(16 + 2 * i), y: usage[i] })
+
+  fit = bends.fit(points, Options { flat_first: true, max_strays: 2 })
+  if fit.keeps_strays { Console.print("Some strays are still in the fit, so don't rely on it") }
+
+  for stray in fit.strays {
+    Console.print("Check bill {stray.position}, which is off by {stray.miss.to_fixed(0)}")
+  }
+}
+```
+That prints `Check bill 5, which is off by 361`. The rest of the fit is just what you'd get by giving that bill a weight of 0.
+
+No more go than `max_strays`, or than a quarter of the points of positive weight. The worst go first, by their miss times the root of their weight. A stray stays if the rest couldn't be fitted without it, or if it would miss the returned lines by no more than `3 × noise / sqrt(weight)`.
+
+### If a fit keeps strays
+Those that stayed still pull on its bends, ranges and noise, so don't rely on them. The list may even be empty, since strays that stay can raise the noise until no other may go.
+- **If `max_strays` is under a quarter of your points,** raise it.
+- **Otherwise too many readings are bad, or the rest have too few inputs.** Look at the largest residuals, mend those points or give them a weight of 0, and fit again. If they look right, see the limits below.
+
+### The rule
+**A stray misses the fit of the others by more than chance allows, and doesn't line up with its neighbors.**
+- **The miss** is counted in standard errors, which allow for the point's weight and for the doubt about the line there. So a distant or heavy point that agrees is safe. The limit is Student's t for a chance of 1 in `100 × points × points held back`. For one stray, that's about 5.2 among 12 points, and 4.3 among 365. A miss that counts as rounding is none.
+- **The others.** We first hold back the third of the points that the fit supports least, which includes any that a bend reaches out to. Each comes back once it's within the limit, and the fit is redone, until no more do. Then those that miss by over twice their noise are held back for a second trial.
+- **Lining up** means being one of `min_inputs` neighboring inputs that are straight, to within the noise or a twentieth of their rise. Either all of them are off the fit, or they're spread out and the others lead to the point. One wild input among them is skipped. A run that jumps away from the fit, as dropouts in a row do, has to be twice as long.
+
+These rates are for drawn years with one bend and a flat end, where a bad reading is 0 or double, and so is off by 16 or more times the noise.
+
+| Readings | Clean years that lose a point | Years where just the bad readings go |
+|-|-|-|
+| 8 | 0.3% | 86% with one bad |
+| 12 | 1.1% | 99.6% with one, 95% with two, 88% with three |
+| 36 | 1.2% | 99% with one to three |
+| 365 | 0.2% | over 99% with 4 or 15, and about 80% with 80 |
+
+With 4 or 15 bad in 365, the fit had one bend, whose range held the truth, in 96% of years.
+
+**It can miss strays,** and then there's no mark.
+- Six points or fewer seldom show one. Among twelve, a miss of 7 times the noise was found in 72% of years, and an x that read -99 in 84%.
+- Strays that line up stay. So do six dropouts at neighboring inputs, unless you raise `min_inputs`. Of 10,000 dropouts scattered over 100,000 points, 9 stayed.
+- With a bend every four or five points, a miss of 20 times the noise was found in about 60% to 80% of trials, and two such misses in under half.
+- If more than a third of the points are bad, they may hide each other.
+
+**It can take good points,** mostly where lines with even noise don't describe them.
+- Twelve clean readings with two close bends lost a point in 3% of years with noise of 3, and 10% with noise of 1. A bend with just three inputs after it lost one in up to 3% of trials, and exact points with short segments in 1 of 6,000.
+- The tip of a rounded peak that's only a few inputs wide usually goes, if the noise is low.
+- The weights have to describe the noise. If half of the points lie exactly on a line, as use that's 0 all summer does, the noise seems tiny, and many of the rest may go. Give exact points more weight, or allow no strays. Readings that are rounded to twice their noise lost points in over a third of trials, for the same reason.
+
+### What it costs
+The search for bends is run eight or so times, the first on all the points, strays included. So allowing strays takes about seven times as long on clean data: 0.15 s for 365 points, 2.5 s for 100,000 and 25 s for a million. A year of hourly readings with 100 dropouts takes 0.2 s. Data that's slow anyway, as a random walk is, takes about three times as long, and 100,000 points with very wild noise took 42 s. How many strays you allow hardly matters.
 
 ## How it works, and how far to trust it
 - **The search.** The fit is weighted least squares. A single bend is the best there is, on or between the points. Several are placed by a coarse scan and then refined, which isn't exhaustive: it matched a full search on over 99% of small random samples.
@@ -67,8 +129,11 @@ It's still the best by the score, and every number of bends that your limits all
 **Proved,** for any points and options:
 - The package never panics, and every call finishes. Running out of memory isn't covered, and nor is how long a call takes.
 - Bad input is refused. Good input gets a fit or is refused as `too_extreme`, and every other refusal gives a true reason. Input is good if the options are in range, the numbers are finite, no weight is negative, and there are `min_inputs` distinct xs and a point to spare for the noise. That ordinary numbers are never `too_extreme` is only tested.
+- Allowing strays never turns a fit into a refusal, or a refusal into a fit.
 
 **Proved,** of every fit that's returned:
+- Apart from its strays and their mark, it's exactly the fit with nothing set aside that those points would get with a weight of 0. The lines below are about the points that were kept.
+- There are no more strays than `max_strays`, or than a quarter of the points of positive weight. Each has a positive weight, and its miss is its y less the prediction. With `max_strays` at 0 there's no mark. That the right points go, in the right order, and that the right fits are marked, is only tested.
 - The segments run from the smallest x of positive weight to the largest. Neighbors share their end exactly, the bend is there, and `predict` passes through each end. It only gives a NaN for a NaN.
 - Each segment has at least `min_inputs` distinct xs of its own. One that's right at a bend counts for only one side.
 - A segment that was asked to be flat has ends of one height, a slope of 0 and a slope's range of just 0.
@@ -78,11 +143,12 @@ It's still the best by the score, and every number of bends that your limits all
 - It has at most `max_bends` bends.
 - If it's marked as leaving a pattern, it has a score for every number of bends that `max_bends`, `min_inputs` and the number of points allow. That the right fits are marked is only tested.
 
-**Checked on every call:** that no number of the fit has overflowed, and that the two fitted lines at each bend agree but for rounding. If not, the fit is refused as `too_extreme`.
+**Checked on every call:** that no number of the fit has overflowed, and that the two fitted lines at each bend agree but for rounding. If not, the fit is refused as `too_extreme`. Also that each stray misses the returned lines by more than three times the noise, divided by the root of its weight. If not, it stays.
 
 **Only tested:** that the numbers are right. No proof says that the fit is the least-squares one, that a slope matches its segment's ends, or that a range spans what's plausible and never stops just for `min_inputs`.
 - Slopes, positions, scores and the edges of ranges are compared with a plain regression and a full search (tests/plain.tests).
 - Bends' ranges get that full search on up to 120 points with one or two bends, and on twelve with three. With four or five bends, on 15 to 18 points, they're mostly compared with the fits that bend at inputs. Slopes' ranges get it on small samples, and with one bend are checked gap by gap on up to 90 points.
 - The mark for a pattern is compared with the rule, worked out from that plain regression.
-- Drawn weights are multiplied by drawn numbers, and only the noise may change. That rests on rounding their ratios, and NOTES.md has the rare case where it could fail.
+- Drawn weights are multiplied by drawn numbers, and only the noise may change. That rests on rounding their ratios, and NOTES.md has the rare tie that's exempt.
 - test/statistics.stet counts false bends, and how often ranges hold the truth. test/patterns.stet counts false patterns.
+- Drawn points with strays are shuffled and have their weights scaled, and the same points have to go. test/strays.stet counts how often just the bad readings do.
