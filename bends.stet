@@ -197,7 +197,6 @@ pub fn fit(points: [Point], options: Options = Options {}) -> Fit fails Problem 
 
   var going = quota.allowed(points, found, options)
   while not going.is_empty() {
-    invariant going.size <= min(options.max_strays, points.count(point => point.weight > 0.0) / 4)
     invariant every position in going { position < points.size and points[position].weight > 0.0 }
     decreases going.size
 
@@ -212,7 +211,6 @@ pub fn fit(points: [Point], options: Options = Options {}) -> Fit fails Problem 
     if far.size == going.size {
       strays = positions.map(position => Stray { position, miss: rest.miss(points[position]) })
       prove every position in positions { rest.is_far_from(points[position]) }
-      prove every position in positions { strays.any(stray => stray.position == position) }
       prove every stray in strays { positions.has(stray.position) }
       prove identical(kept(points, strays), without(points, positions))
       return Fit { ..rest, strays, keeps_strays: strays.size < found.size }

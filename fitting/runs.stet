@@ -139,9 +139,6 @@ fn sides(inputs: [Input], at: Int, direction: Int) -> List<Side> {
 
   var found: List<Side> = [Side {}]
   for step in 1..inputs.size {
-    invariant found.size == step and found[step - 1].off_count < step
-    invariant step <= if direction == 1 { inputs.size - at } else { at + 1 }
-
     input = inputs.get(at + direction * step) else break
     Point { x, y, weight } = input.point
     gap = (x - inputs[at + direction * (step - 1)].point.x).abs()

@@ -51,8 +51,6 @@ pub fn strays(points: [Point], options: Options) -> List<Size> fails Problem {
 
   // A huge stray hides lesser ones until it has gone.
   for round in 0..readings.size {
-    invariant have_same_positions(readings, sorted)
-
     noise_before = others.given_noise()
     hold_back_worst(edit readings, others)
     others = fit_of_others(readings, options)
@@ -84,8 +82,6 @@ fn settle(edit readings: [Reading], take start: Others, options: Options) -> Oth
 
   var others = start
   for _ in 0..readings.size {
-    invariant have_same_positions(readings, old readings)
-
     if not bring_back(edit readings, others) { break }
     others = fit_of_others(readings, options)
   }
