@@ -132,7 +132,7 @@ The search for bends is run eight or so times, the first on all the points, stra
 - Allowing strays never turns a fit into a refusal, or a refusal into a fit.
 
 **Proved,** of every fit that's returned:
-- Apart from its strays and their mark, it's exactly the fit with nothing set aside that those points would get with a weight of 0. The lines below are about the points that were kept.
+- Apart from its strays and their mark, it's exactly the fit with nothing set aside that those points would get with a weight of 0. So from here on, the data is the points that were kept, except where strays are named.
 - There are no more strays than `max_strays`, or than a quarter of the points of positive weight. Each has a positive weight, and its miss is its y less the prediction. With `max_strays` at 0 there's no mark. That the right points go, in the right order, and that the right fits are marked, is only tested.
 - The segments run from the smallest x of positive weight to the largest. Neighbors share their end exactly, the bend is there, and `predict` passes through each end. It only gives a NaN for a NaN.
 - Each segment has at least `min_inputs` distinct xs of its own. One that's right at a bend counts for only one side.

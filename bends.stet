@@ -162,11 +162,13 @@ pub fn fit(points: [Point], options: Options = Options {}) -> Fit fails Problem 
   claim if fails :too_few_points { not can_measure_noise(points, options) }
 
   // Allowing strays doesn't change what's refused.
-  claim succeeds == (fit_all(points, options) succeeds)
+  claim if options.max_strays >= 0 {
+    succeeds == (fit_all(points, options.without_strays()) succeeds)
+  }
 
   // But for the strays and their mark, it's the fit that giving them a weight of 0 would get.
   claim if succeeds {
-    result.is_same_as(fit_all(kept(points, result.strays), options))
+    result.is_same_as(fit_all(kept(points, result.strays), options.without_strays()))
   }
 
   claim if succeeds { result.keeps_limits(kept(points, result.strays), options) }
@@ -187,8 +189,10 @@ pub fn fit(points: [Point], options: Options = Options {}) -> Fit fails Problem 
     }
   }
 
+  check_options(options)
+
   // All the points are fitted first, so that strays have no say in what's refused.
-  whole = fit_all(points, options)
+  whole = fit_all(points, options.without_strays())
   prove identical(kept(points, whole.strays), points)
   if options.max_strays == 0 { return whole }
 
@@ -201,7 +205,7 @@ pub fn fit(points: [Point], options: Options = Options {}) -> Fit fails Problem 
     decreases going.size
 
     positions = going.sorted()
-    rest = fit_all(without(points, positions), options) catch _ {
+    rest = fit_all(without(points, positions), options.without_strays()) catch _ {
       _ = going.pop()
       continue
     }
@@ -221,6 +225,8 @@ pub fn fit(points: [Point], options: Options = Options {}) -> Fit fails Problem 
 
   Fit { ..whole, keeps_strays: not found.is_empty() }
 }
+
+fn Options.without_strays(self) -> Options { Options { ..self, max_strays: 0 } }
 
 fn without(points: [Point], positions: [Size]) -> List<Point> {
   proved require every position in positions { position < points.size }
