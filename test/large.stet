@@ -16,7 +16,9 @@ fn main() {
 
   dropouts = List.filled_by(1000, i => 200 * i)
   for i in dropouts { points[i].y = -1.0 }
-  fit = bends.fit(points, Options { max_strays: 2000 })
+
+  // The first fit would spend most of a minute on bends that reach the dropouts.
+  fit = bends.fit(points, Options { max_strays: 2000, max_bends: 4 })
   if fit.strays.map(stray => Int(stray.position)) != dropouts or fit.bends.size != 2 {
     panic("the dropouts weren't set aside")
   }
