@@ -1,8 +1,7 @@
 # Notes
 
 ## Open questions
-- **Should points be judged against uneven noise?** We take the weights to describe the noise. So where half of the points lie exactly on a line, as use that's 0 all summer does, many good points among the rest can be set aside. Judging each point by its neighbors' scatter would keep them, but would also keep a burst of garbage, and the owner asked that strays not hide each other.
-- **When is a run of dropouts a real level?** No one bend explains it, but several nearly do. We set a run that jumps away from the fit aside if it has fewer than twice `min_inputs` inputs, and keep a longer one.
+- **What if a fit on the multiples overflows a float, and the fit without a step doesn't?** A step shouldn't change what's refused, but rules 7 and 14 then leave nothing to return. We refuse it as `too_extreme`.
 
 ## Rules that must always hold
 1. Neighboring segments always meet.
@@ -13,11 +12,13 @@
 6. A plausible range is finite, holds its estimate, and holds the truth about as often as its confidence says.
 7. Bad input is refused, and a fit never has a NaN or an infinity in it.
 8. A bend's range never stops just because of the minimum of inputs.
-9. A fit that leaves a pattern is marked, and is returned only once every number of bends that the limits allow has been tried.
+9. A fit that leaves a pattern is marked, and is returned only once every number of bends that the limits allow has been tried. With a step, rule 15 and the room on its multiples are limits too.
 10. Multiplying all weights by one number changes only the noise. The other numbers may differ by rounding, up to a millionth of their size or of their range's width. Weights that lose digits by underflow are exempt, and so is the choice between fits whose errors tie but for rounding.
 11. Apart from its strays and their mark, a fit is exactly the one that giving those points a weight of 0 would get with no strays allowed. So the rules above are about the points that were kept.
 12. Each stray misses the returned lines by more than three times the noise, divided by the root of its weight.
 13. Allowing strays never turns a fit into a refusal, or a refusal into a fit.
+14. With a step, every bend is a multiple of it, but for rounding in the last digit.
+15. A step never gives the same kept points more bends than they get without one.
 
 ## Other rules
 - An input that's exactly at a bend counts toward the minimum of only one of its two segments.
@@ -39,3 +40,10 @@
 - A point of weight 0 is never a stray, and nor is a miss that counts as rounding.
 - Points that line up with their neighbors stay even if `max_bends` or a flat end keeps the fit from following them.
 - A stray whose miss is too large for a float stays, and the fit is marked. If the search for strays can't fit the others at all, none go, and there's no mark.
+- The weights are taken to describe the noise, and a point isn't judged by its neighbors' scatter, which would let a burst of garbage hide itself. So where half of the points lie exactly on a line, many good points among the rest can be set aside.
+- A run that jumps away from the fit, as dropouts in a row do, is set aside if it has fewer than twice `min_inputs` inputs. A longer one is a real level, and stays with no mark.
+- A step that's 0, negative or not finite is a bad option. Any other doesn't change what's refused.
+- With a step, the bends are at the multiples that fit best, counted from x = 0, and cost as many degrees of freedom as without. With several bends, the search is local.
+- With a step, every number of bends is tried up to the number without one, whatever the `lookahead`, so long as the multiples leave each segment its inputs.
+- Ranges aren't rounded to the step. With as many bends, each takes in at least what it does without a step.
+- The search for strays ignores the step. Their misses, and rule 12, go by the returned lines, so a coarse step can make a stray stay.
