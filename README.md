@@ -110,7 +110,11 @@ With 4 or 15 bad in 365, the fit had one bend, whose range held the truth, in 96
 **It can take good points,** mostly where lines with even noise don't describe them.
 - Twelve clean readings with two close bends lost a point in 3% of years with noise of 3, and 10% with noise of 1. A bend with just three inputs after it lost one in up to 3% of trials, and exact points with short segments in 1 of 6,000.
 - The tip of a rounded peak that's only a few inputs wide usually goes, if the noise is low.
-- The weights have to describe the noise. If half of the points lie exactly on a line, as use that's 0 all summer does, the noise seems tiny, and many of the rest may go. Give exact points more weight, or allow no strays. Readings that are rounded to twice their noise lost points in over a third of trials, for the same reason.
+- The weights have to describe the noise. If half of the points lie exactly on a line, as use that's 0 all summer does, the noise seems tiny, and many of the rest may go. Twelve such clean bills lost a point in 40% of years, however much the zeros weighed. Readings that are rounded to twice their noise lost points in over a third of trials, for the same reason.
+
+For such data, allow no strays. Or, if you can tell which points are exact, fit twice:
+1. Look for strays with the exact points at a weight of 0, and without the flat end that they made. Those clean bills then lost a point in 1% of years, and a doubled winter bill was the only stray in 99%.
+2. Fit all the points with no strays allowed, and a weight of 0 for just the strays that you found.
 
 ### What it costs
 The search for bends is run eight or so times, the first on all the points, strays included. So allowing strays takes about seven times as long on clean data: 0.15 s for 365 points, 2.5 s for 100,000 and 25 s for a million. A year of hourly readings with 100 dropouts takes 0.2 s. Data that's slow anyway, as a random walk is, takes about three times as long, and 100,000 points with very wild noise took 42 s. How many strays you allow hardly matters.

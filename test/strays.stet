@@ -61,6 +61,29 @@ fn check_rates() {
   check_share("12 clean readings with two bends lose one", losses, 0.0, 0.1)
 }
 
+// README.md's advice for use that's 0 all summer, which is to look for strays among the other
+// bills.
+fn check_idle_summers() {
+  var losses = List<Bool>(), finds = List<Bool>()
+  for seed in 0..500 {
+    var rng = random.new(seed)
+    points = year(12, 3.0, 0.0, edit rng).map(point => {
+      Point { ..point, y: if point.x < 14.0 { max(0.0, point.y - 100.0) } else { 0.0 } }
+    })
+
+    var heated =
+      points.map(point => Point { ..point, weight: if point.y == 0.0 { 0.0 } else { 1.0 } })
+    losses.push(not bends.fit(heated, Options { max_strays: 20 }).strays.is_empty())
+    heated[1].y *= 2.0
+    finds.push(
+      bends.fit(heated, Options { max_strays: 20 }).strays.map(stray => stray.position) == [1]
+    )
+  }
+
+  check_share("12 clean bills lose one, without their summer's zeros", losses, 0.0, 0.03)
+  check_share("  and just a doubled bill goes", finds, 0.95, 1.0)
+}
+
 fn check_time() {
   points = List.filled_by(8760, i => {
     x = F64(59 * i % 300 - 50) / 10.0
@@ -78,4 +101,5 @@ fn check_time() {
 fn main() {
   check_time()
   check_rates()
+  check_idle_summers()
 }
