@@ -12,7 +12,7 @@ const slide_reach = 32
 const least_gain = 1e-9
 
 // A few rounds nearly always do. This stops a chain that keeps creeping along a shallow valley.
-const max_rounds = 100
+pub const max_rounds = 100
 
 // Refines a chain as far as we can. Each round scans all of the data once for each knot.
 pub fn refine(model: Model, take start: Chain) -> Chain {
@@ -92,7 +92,7 @@ pub fn hop_gaps(model: Model, take start: Chain, from: Int, to: Int) -> Chain {
   chain
 }
 
-fn has_settled(error_before: F64, error: F64) -> Bool {
+pub fn has_settled(error_before: F64, error: F64) -> Bool {
   not (error < error_before * (1.0 - least_gain))
 }
 

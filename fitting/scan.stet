@@ -37,6 +37,27 @@ pub fn Stretch.around(
   }
 }
 
+// The stretch that a new knot would divide, in one of a chain's segments.
+pub fn Stretch.of_segment(
+  model: Model,
+  knots: [Knot],
+  segment: Int,
+  left_anchor: Line,
+  right_anchor: Line,
+) -> Stretch {
+  proved require 0 <= segment <= knots.size
+
+  (from, to) = model.span(knots, segment)
+  Stretch {
+    from,
+    to,
+    left_anchor,
+    right_anchor,
+    left_slope: model.fixed_slope(segment, knots.size + 1),
+    right_slope: model.fixed_slope(segment + 1, knots.size + 1),
+  }
+}
+
 // The best place in each gap, for the splits first..=last. It takes constant time for each.
 pub fn Stretch.placements(self, inputs: Inputs, first: Int, last: Int) -> List<Placement> {
   proved require 0 <= @from <= first and last <= @to <= inputs.xs.size
@@ -81,17 +102,13 @@ pub fn add_knot(model: Model, take knots: List<Knot>) -> Chain? {
           <= model.span(knots, at).1 - model.min_inputs
     }
 
-    (from, to) = model.span(knots, segment)
-    stretch = Stretch {
-      from,
-      to,
-      left_anchor: left_anchors[segment],
-      right_anchor: right_anchors[segment],
-      left_slope: model.fixed_slope(segment, knots.size + 1),
-      right_slope: model.fixed_slope(segment + 1, knots.size + 1),
-    }
-
-    placements = stretch.placements(model.inputs, from + model.min_inputs, to - model.min_inputs)
+    stretch =
+      Stretch.of_segment(model, knots, segment, left_anchors[segment], right_anchors[segment])
+    placements = stretch.placements(
+      model.inputs,
+      stretch.from + model.min_inputs,
+      stretch.to - model.min_inputs,
+    )
     if placements.min_by(placement => placement.error) is some(best) {
       finalists.push((segment, best))
     }

@@ -1,6 +1,6 @@
 // A slow, obvious version of the fit, by textbook regression. It calls none of the package's code.
 
-import ../bends { Point, Segment }
+import ../bends { Corner, Point, Range, Segment }
 
 // A fit's weighted sum of squared residuals, and its coefficient for each column.
 pub data Solution { error: F64, coefficients: List<F64> }
@@ -212,6 +212,42 @@ pub fn fits_at_inputs(
   }
 
   placings.filter(bends => fit_at(points, bends, flats).error <= most)
+}
+
+// The least error of any fit with this many bends at multiples of a step, by trying them all. It's
+// infinite if they can't leave each segment its inputs.
+pub fn least_error_on_multiples(
+  points: [Point],
+  bend_count: Int,
+  min_inputs: Int,
+  flats: Flats,
+  step: F64,
+) -> F64 {
+  xs = distinct_xs(points)
+  lowest = (xs[0] / step).ceil()
+  count = (xs[xs.size - 1] / step - lowest + 1.0).floor().to_int() else panic("it's finite")
+  multiples = List.filled_by(count, i => (lowest + F64(i)) * step)
+
+  var placings: List<List<F64>> = [[]]
+  for _ in 0..bend_count {
+    placings = placings
+      .flat_map(bends => multiples.filter(x => bends.all(bend => bend < x)).map(x => bends + [x]))
+      .filter(
+        bends => has_enough_inputs(spans([xs[0]] + bends + [xs[xs.size - 1]]), points, min_inputs)
+      )
+  }
+
+  placings.map(bends => fit_at(points, bends, flats).error).min() else F64.infinity()
+}
+
+// Segments between the given xs, of no height or slope.
+fn spans(ends: [F64]) -> List<Segment> {
+  List.filled_by(ends.size - 1, i => Segment {
+    start: Corner { x: ends[i], y: 0.0 },
+    end: Corner { x: ends[i + 1], y: 0.0 },
+    slope: 0.0,
+    slope_range: Range { low: 0.0, high: 0.0 },
+  })
 }
 
 // Lets the fit jump at each bend that's between inputs, and then moves the bend to where the two

@@ -1,0 +1,138 @@
+// Searches for the best chains whose knots are all at multiples of a step. A lone knot is the best
+// there is, and with several the search is local.
+
+import ./combine
+import ./model { Chain, Knot }
+import ./multiples { Multiples }
+import ./refine { has_settled, max_rounds }
+import ./scan { Placement, Stretch }
+
+// How many multiples the coarse scan tries for each knot.
+const grid_size = 64
+
+// If rounding several knots adds less than this share to the error, other places aren't searched.
+const negligible_loss = 1e-6
+
+// For each of the chains that were found without a step, the best with as many knots on the
+// multiples. It stops if they have no room for more.
+pub fn contenders(multiples: Multiples, free: [Chain]) -> List<Chain> {
+  packed = multiples.packed()
+  var chains: List<Chain> = [multiples.model.chain([])]
+  for count in 1..min(free.size, packed.size + 1) {
+    chains.push(best_chain(multiples, free[count], packed[..count]))
+  }
+
+  chains
+}
+
+// `roomy` is any choice of as many multiples that leaves each segment its inputs.
+fn best_chain(multiples: Multiples, free: Chain, roomy: [Knot]) -> Chain {
+  var best = settle(multiples, best_near(multiples, free.knots, roomy))
+  if roomy.size > 1 and best.error <= free.error * (1.0 + negligible_loss) { return best }
+
+  // The free knots may be near no good multiples, as where two of them would share one.
+  spread = grid(multiples)
+  best.keep_better(settle(multiples, best_among(multiples, roomy.map(knot => [knot] + spread))))
+
+  for _ in 0..max_rounds {
+    error_before = best.error
+    for i in 0..roomy.size {
+      moved = add_knot(multiples, best.knots_without(i), best.error) else continue
+      if moved.error < best.error { best = settle(multiples, moved) }
+    }
+
+    if has_settled(error_before, best.error) { break }
+  }
+
+  best
+}
+
+// Multiples that are spread evenly by rank. Each gap is tried at its start, middle and end, unless
+// that makes too many.
+fn grid(multiples: Multiples) -> List<Knot> {
+  xs = multiples.model.inputs.xs
+  place_count = 3 * multiples.gaps.size
+  size = min(grid_size, place_count)
+  var knots = List<Knot>()
+  for i in 0..size {
+    place = i * (place_count - 1) / (size - 1)
+    split = multiples.gaps[place / 3].split
+    x = [xs[split - 1], (xs[split - 1] + xs[split]) / 2.0, xs[split]][place % 3]
+    if multiples.around(split, x).first() is some(knot) { _ = knots.push_unique(knot) }
+  }
+
+  knots
+}
+
+fn best_among(multiples: Multiples, candidates: [List<Knot>]) -> Chain {
+  best = combine.best_chains(multiples.model, candidates).min_by(chain => chain.error) else never
+  multiples.model.chain(best.knots)
+}
+
+// The best chain of the multiples that are near some knots, and the roomy ones to fall back on.
+fn best_near(multiples: Multiples, knots: [Knot], roomy: [Knot]) -> Chain {
+  best_among(multiples, List.filled_by(roomy.size, i => [roomy[i]] + multiples.near(knots[i])))
+}
+
+// Moves all the knots together, by a few multiples at a time.
+fn settle(multiples: Multiples, take start: Chain) -> Chain {
+  var chain = start
+  for _ in 0..max_rounds {
+    error_before = chain.error
+    chain.keep_better(best_near(multiples, chain.knots, chain.knots))
+    if has_settled(error_before, chain.error) { break }
+  }
+
+  chain
+}
+
+// Adds a knot at the best of all the multiples. Returns none if none gets the error under the bar.
+fn add_knot(multiples: Multiples, take knots: List<Knot>, bar: F64) -> Chain? {
+  model = multiples.model
+  left_anchors = model.left_anchors(knots)
+  right_anchors = model.right_anchors(knots)
+  var winner: (Int, Knot)? = none, least = bar
+  for segment in 0..knots.size + 1 {
+    stretch =
+      Stretch.of_segment(model, knots, segment, left_anchors[segment], right_anchors[segment])
+    if best_place(multiples, stretch, least) is some(best) {
+      winner = (segment, best.knot)
+      least = best.error
+    }
+  }
+
+  (segment, knot) = try winner
+  knots.insert(segment, knot)
+  model.chain(knots)
+}
+
+// The best multiple in a stretch, if its error is under the bar. The time goes by the gaps that
+// hold multiples, however many each holds.
+fn best_place(multiples: Multiples, stretch: Stretch, bar: F64) -> Placement? {
+  inputs = multiples.model.inputs
+  (first, last) = multiples.model.splits_within(stretch.from, stretch.to)
+  gaps = multiples.gaps.filter(gap => first <= gap.split <= last)
+
+  var rights = List.filled(gaps.size + 1, stretch.right_anchor)
+  for i, gap in reverse gaps {
+    rights[i] = rights[i + 1].merged(inputs.line(gap.split, gaps.get(i + 1)?.split else stretch.to))
+  }
+
+  var best: Placement? = none, passed = stretch.left_anchor
+  for i, gap in gaps {
+    passed = passed.merged(inputs.line(gaps.get(i - 1)?.split else stretch.from, gap.split))
+    left = passed.with_slope(stretch.left_slope)
+    right = rights[i].with_slope(stretch.right_slope)
+    if left.error + right.error >= (best?.error else bar) { continue }
+
+    // The cost of a join has no local minimum but where the lines cross.
+    for x in [gap.x, left.crossing(right, gap.x), inputs.xs[gap.split]] {
+      for knot in multiples.around(gap.split, x) {
+        error = left.error_joined(right, knot.x)
+        if error < (best?.error else bar) { best = Placement { knot, error } }
+      }
+    }
+  }
+
+  best
+}
