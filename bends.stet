@@ -8,7 +8,8 @@ must terminate
 part proofs/bends
 
 import ./fitting/inputs { Inputs, is_rising }
-import ./fitting/model { Knot, Model }
+import ./fitting/model { Chain, Knot, Model }
+import ./fitting/multiples { Multiples }
 
 import ./fitting/pattern
 import ./fitting/profile { Profile }
@@ -17,6 +18,7 @@ import ./fitting/report
 import ./fitting/scale
 import ./fitting/screen
 import ./fitting/selection
+import ./fitting/stepped
 
 // One observation. Weights are relative precisions: a point of weight 4 is taken to be half as
 // noisy as one of weight 1, as the mean of four readings is. A point of weight 0 is left out.
@@ -41,6 +43,8 @@ pub data Options {
   lookahead: Int = 4,
   // The most points that may be set aside as strays. No more than a quarter of them ever are.
   max_strays: Int = 0,
+  // Puts each bend at a whole multiple of this, such as 1 or 0.5. The ranges aren't rounded.
+  step: F64? = none,
 }
 
 // An end of a segment.
@@ -286,14 +290,25 @@ fn fit_all(points: [Point], options: Options) -> Fit fails Problem {
   if not model.has_room_for(0) { fail :too_few_points }
 
   chains = selection.contenders(model, options.penalty, options.max_bends, options.lookahead)
-  scores = selection.scores(model, chains, options.penalty)
+  free = best_fit(model, chains, options.penalty, options.confidence)
+  step = options.step else return free
+
+  // Further bends would only make up for the rounding of the real ones.
+  rounded = stepped.contenders(Multiples.new(model, step), chains[..free.bends.size + 1])
+  found = best_fit(model, rounded, options.penalty, options.confidence)
+  if found.bends.size == free.bends.size { found.with_ranges_around(free) } else { found }
+}
+
+// Describes the chain that scores best.
+fn best_fit(model: Model, chains: [Chain], penalty: F64, confidence: F64) -> Fit fails Problem {
+  scores = selection.scores(model, chains, penalty)
   if not scores.all(score => score.is_finite()) { fail :too_extreme }
 
   chain = selection.best(chains, scores)
-  profile = Profile.new(model, chain, options.confidence)
+  profile = Profile.new(model, chain, confidence)
   corners = report.corners(model, chain)
   segments = report.segments(profile, corners)
-  proof segments_cover_inputs(model, chain.knots, segments, distinct_xs(points))
+  proof segments_cover_inputs(model, chain.knots, segments, model.inputs.given_xs())
 
   Fit {
     segments,
@@ -304,6 +319,29 @@ fn fit_all(points: [Point], options: Options) -> Fit fails Problem {
     strays: [],
     keeps_strays: false,
   }
+}
+
+// Widens each range to take in another fit's. The search for ranges is local, so one that starts
+// from the multiples could miss a plausible fit that the other found.
+fn Fit.with_ranges_around(self, other: Fit) -> Fit {
+  proved require other.bends.size == @bends.size
+
+  segments = List.filled_by(@segments.size, i => Segment {
+    ..@segments[i],
+    slope_range: @segments[i].slope_range.around(other.segments[i].slope_range),
+  })
+
+  bends = List.filled_by(@bends.size, i => Bend {
+    ..@bends[i],
+    x_range: @bends[i].x_range.around(other.bends[i].x_range),
+    is_poorly_located: @bends[i].is_poorly_located or other.bends[i].is_poorly_located,
+  })
+
+  Fit { ..self, segments, bends }
+}
+
+fn Range.around(self, other: Range) -> Range {
+  Range { low: min(@low, other.low), high: max(@high, other.high) }
 }
 
 // The fitted y at x. Beyond the data, the nearest segment carries on.
@@ -344,6 +382,10 @@ fn check_options(options: Options) fails Problem {
   if not (options.penalty.is_finite() and options.penalty >= 0.0) {
     fail :bad_option("penalty must be finite, and can't be negative")
   }
+
+  if options.step is some(step) and not (step.is_finite() and step > 0.0) {
+    fail :bad_option("step must be finite, and more than 0")
+  }
 }
 
 spec fn is_good(points: [Point], options: Options) -> Bool {
@@ -360,6 +402,7 @@ spec fn Options.are_good(self) -> Bool {
     and 0.0 <= @penalty < F64.infinity()
     and @lookahead >= 1
     and @max_strays >= 0
+    and (@step is none or (@step is some(step) and 0.0 < step < F64.infinity()))
 }
 
 spec fn Point.is_finite(self) -> Bool { @x.is_finite() and @y.is_finite() and @weight.is_finite() }
