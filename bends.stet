@@ -295,8 +295,19 @@ fn fit_all(points: [Point], options: Options) -> Fit fails Problem {
 
   // Further bends would only make up for the rounding of the real ones.
   rounded = stepped.contenders(Multiples.new(model, step), chains[..free.bends.size + 1])
-  found = best_fit(model, rounded, options.penalty, options.confidence)
+  found = best_finite_fit(model, rounded, options.penalty, options.confidence)
   if found.bends.size == free.bends.size { found.with_ranges_around(free) } else { found }
+}
+
+// A step shouldn't turn a fit into a refusal, so one that's too extreme gives way to fewer bends.
+fn best_finite_fit(model: Model, chains: [Chain], penalty: F64, confidence: F64) -> Fit
+    fails Problem {
+  for size in reverse 2..chains.size + 1 {
+    found = best_fit(model, chains[..size], penalty, confidence) catch _ { continue }
+    return found
+  }
+
+  best_fit(model, chains[..1], penalty, confidence)
 }
 
 // Describes the chain that scores best.

@@ -55,6 +55,14 @@ test "a fit is that of the points that were kept, and its strays are far from it
   check_rules(points, options, fit(points, options))
 }
 
+test "with a step too, a fit is that of the kept points, and its strays are far from it" (
+  seed: u32,
+) {
+  points = spoiled(seed)
+  options = Options { max_strays: 100, step: [0.1, 1.0, 4.0][seed % 3] }
+  check_rules(points, options, fit(points, options))
+}
+
 test "neither the order of the points nor the scale of the weights changes which go" (seed: u32) {
   var rng = random.new(seed)
   points = spoiled(seed)
