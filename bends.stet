@@ -9,7 +9,7 @@ part proofs/bends
 
 import ./fitting/inputs { Inputs, is_rising }
 import ./fitting/model { Chain, Knot, Model }
-import ./fitting/multiples { Multiples }
+import ./fitting/multiples { Multiples, is_multiple }
 
 import ./fitting/pattern
 import ./fitting/profile { Profile }
@@ -177,6 +177,15 @@ pub fn fit(points: [Point], options: Options = Options {}) -> Fit fails Problem 
 
   claim if succeeds { result.keeps_limits(kept(points, result.strays), options) }
 
+  // A step adds no bends to those of the same kept points, and narrows no range.
+  claim if succeeds {
+    result.is_bounded_by(
+      fit_all(kept(points, result.strays), options.without_strays().without_step())
+    )
+  } by {
+    step_only_limits(kept(points, result.strays), options.without_strays())
+  }
+
   claim if succeeds {
     result.strays.size <= min(options.max_strays, points.count(point => point.weight > 0.0) / 4)
   }
@@ -291,17 +300,65 @@ fn fit_all(points: [Point], options: Options) -> Fit fails Problem {
 
   chains = selection.contenders(model, options.penalty, options.max_bends, options.lookahead)
   free = best_fit(model, chains, options.penalty, options.confidence)
-  step = options.step else return free
+  prove if free.leaves_pattern { free.has_tried_all(points, options) } by {
+    all_were_tried(free, model, points, options)
+  }
+
+  found = if options.step is some(step) {
+    on_multiples(Multiples.new(model, step), chains, free, options.penalty, options.confidence)
+  } else {
+    free
+  }
+
+  proof equal_inputs_are_covered(
+    found.segments,
+    inputs.given_xs(),
+    distinct_xs(points),
+    model.min_inputs,
+  )
+  found
+}
+
+// The fit on a step's multiples, from the chains and the fit that were found without it.
+fn on_multiples(
+  multiples: Multiples,
+  chains: [Chain],
+  free: Fit,
+  penalty: F64,
+  confidence: F64,
+) -> Fit fails Problem {
+  proved require can_describe(multiples.model, chains, confidence)
+  proved require free.bends.size < chains.size and free.suits(multiples.model)
+  claim if fails { fails :too_extreme }
+  claim if succeeds { result.suits(multiples.model) and result.is_bounded_by(free) }
+  claim if succeeds {
+    every bend in result.bends { is_multiple(bend.x, multiples.step) }
+  }
 
   // Further bends would only make up for the rounding of the real ones.
-  rounded = stepped.contenders(Multiples.new(model, step), chains[..free.bends.size + 1])
-  found = best_finite_fit(model, rounded, options.penalty, options.confidence)
-  if found.bends.size == free.bends.size { found.with_ranges_around(free) } else { found }
+  rounded = stepped.contenders(multiples, chains[..free.bends.size + 1])
+  found = best_finite_fit(multiples.model, rounded, penalty, confidence)
+  if found.bends.size < free.bends.size { return found }
+
+  widened = found.with_ranges_around(free)
+  proof same_ends_cover_inputs(
+    found.segments,
+    widened.segments,
+    multiples.model.inputs.given_xs(),
+    multiples.model.min_inputs,
+  )
+  widened
 }
 
 // A step shouldn't turn a fit into a refusal, so one that's too extreme gives way to fewer bends.
 fn best_finite_fit(model: Model, chains: [Chain], penalty: F64, confidence: F64) -> Fit
     fails Problem {
+  proved require can_describe(model, chains, confidence)
+  claim if fails { fails :too_extreme }
+  claim if succeeds {
+    result.suits(model) and result.bends_as_one_of(chains, model)
+  }
+
   for size in reverse 2..chains.size + 1 {
     found = best_fit(model, chains[..size], penalty, confidence) catch _ { continue }
     return found
@@ -312,6 +369,20 @@ fn best_finite_fit(model: Model, chains: [Chain], penalty: F64, confidence: F64)
 
 // Describes the chain that scores best.
 fn best_fit(model: Model, chains: [Chain], penalty: F64, confidence: F64) -> Fit fails Problem {
+  proved require can_describe(model, chains, confidence)
+  claim if fails { fails :too_extreme }
+  claim if succeeds {
+    result.suits(model) and result.bends_as_one_of(chains, model)
+  }
+
+  claim if succeeds {
+    result.scores.size == chains.size
+      and result.leaves_pattern == pattern.is_left_by(
+        model,
+        selection.best(chains, selection.scores(model, chains, penalty)),
+      )
+  }
+
   scores = selection.scores(model, chains, penalty)
   if not scores.all(score => score.is_finite()) { fail :too_extreme }
 
@@ -336,6 +407,9 @@ fn best_fit(model: Model, chains: [Chain], penalty: F64, confidence: F64) -> Fit
 // from the multiples could miss a plausible fit that the other found.
 fn Fit.with_ranges_around(self, other: Fit) -> Fit {
   proved require other.bends.size == @bends.size
+  proved require other.segments[0].start.x == @segments[0].start.x
+  proved require other.segments[@bends.size].end.x == @segments[@bends.size].end.x
+  claim result.is_bounded_by(other) and result.has_corners_of(self)
 
   segments = List.filled_by(@segments.size, i => Segment {
     ..@segments[i],
@@ -472,13 +546,66 @@ spec fn Fit.is_same_as(self, other: Fit) -> Bool {
     and @leaves_pattern == other.leaves_pattern
 }
 
+spec fn Options.without_step(self) -> Options { Options { ..self, step: none } }
+
+// Whether the fit has at most the other's bends, and with as many takes in each of its ranges.
+spec fn Fit.is_bounded_by(self, free: Fit) -> Bool {
+  @bends.size <= free.bends.size
+    and (@bends.size < free.bends.size
+      or ((every i, bend in @bends { bend.x_range.takes_in(free.bends[i].x_range) })
+        and every i, segment in @segments {
+          segment.slope_range.takes_in(free.segments[i].slope_range)
+        }))
+}
+
+spec fn Fit.has_corners_of(self, other: Fit) -> Bool {
+  @bends.size == other.bends.size
+    and (every i, bend in @bends { identical(bend.x, other.bends[i].x) })
+    and every i, segment in @segments {
+      identical(segment.start, other.segments[i].start)
+        and identical(segment.end, other.segments[i].end)
+    }
+}
+
+spec fn Range.takes_in(self, other: Range) -> Bool { @low <= other.low and other.high <= @high }
+
 spec fn Fit.keeps_limits(self, points: [Point], options: Options) -> Bool {
   @bends.size <= (options.max_bends else @bends.size)
     and spans(@segments, distinct_xs(points))
     and covers_enough(@segments, distinct_xs(points), options.min_inputs)
     and (not options.flat_first or @segments[0].is_flat())
     and (not options.flat_last or @segments[@bends.size].is_flat())
-    and (not @leaves_pattern or @has_tried_all(points, options))
+    and if options.step is some(step) {
+      every bend in @bends { is_multiple(bend.x, step) }
+    } else {
+      not @leaves_pattern or @has_tried_all(points, options)
+    }
+}
+
+spec fn can_describe(model: Model, chains: [Chain], confidence: F64) -> Bool {
+  0.0 < confidence < 1.0
+    and model.min_inputs >= 2
+    and chains.size >= 1
+    and selection.are_contenders(model, chains)
+    and model.has_room_for(chains.size - 1)
+}
+
+spec fn Fit.bends_as_one_of(self, chains: [Chain], model: Model) -> Bool {
+  @scores.size <= chains.size
+    and chains[@bends.size].knots.size == @bends.size
+    and every i, bend in @bends {
+      identical(bend.x, model.inputs.x_scale.restore(chains[@bends.size].knots[i].x))
+    }
+}
+
+// Whether the fit keeps the model's limits, and has nothing set aside.
+spec fn Fit.suits(self, model: Model) -> Bool {
+  spans(@segments, model.inputs.given_xs())
+    and covers_enough(@segments, model.inputs.given_xs(), model.min_inputs)
+    and (not model.is_flat(0, @bends.size) or @segments[0].is_flat())
+    and (not model.is_flat(@bends.size, @bends.size) or @segments[@bends.size].is_flat())
+    and @strays.is_empty()
+    and not @keeps_strays
 }
 
 // Whether the fit has been compared with every number of bends that's allowed.

@@ -35,6 +35,10 @@ spec fn follows(layer: [Stop], before: [Stop], min_inputs: Int) -> Bool {
   }
 }
 
+spec fn are_stops_at(layer: [Stop], places: [Knot]) -> Bool {
+  layer.size == places.size and every i, stop in layer { identical(stop.knot, places[i]) }
+}
+
 // The best chain that ends at each of the last knot's candidates, among those that give every inner
 // segment enough inputs. The two outer segments are the caller's to check. It's exact for up to two
 // knots, and nearly so for more, as a knot is chosen by looking only two segments past it. The time
@@ -56,6 +60,12 @@ pub fn best_chains(model: Model, candidates: [List<Knot>]) -> List<Chain> {
     model.allows(chain.knots) and chain.knots.size == candidates.size
   }
 
+  claim every chain in result {
+    every i, knot in chain.knots {
+      any place in candidates[i] { identical(place, knot) }
+    }
+  }
+
   count = candidates.size
   var layers: List<List<Stop>> = [
     candidates[0].map(knot => {
@@ -68,6 +78,7 @@ pub fn best_chains(model: Model, candidates: [List<Knot>]) -> List<Chain> {
     invariant layers.size == segment and are_linked(model, layers)
     invariant layers[segment - 1].size > 0 and layers[segment - 1][0].paths.size > 0
     invariant layers[segment - 1][0].knot.split == candidates[segment - 1][0].split
+    invariant every i in 0..segment { are_stops_at(layers[i], candidates[i]) }
 
     slope = model.fixed_slope(segment, count)
     layer = candidates[segment].map(knot => Stop {
@@ -111,6 +122,9 @@ fn trace_back(model: Model, layers: [List<Stop>], ending: Path) -> List<Knot> {
   proved require layers.size > 0 and ending.comes_by(layers[layers.size - 1])
   proved require are_linked(model, layers)
   claim result.size == layers.size and model.allows(result)
+  claim every i, knot in result {
+    any stop in layers[i] { identical(stop.knot, knot) }
+  }
 
   var knots = List.filled(layers.size, Knot { split: 0, x: 0.0 }), path = ending
   for at, layer in reverse layers {
@@ -120,6 +134,10 @@ fn trace_back(model: Model, layers: [List<Stop>], ending: Path) -> List<Knot> {
     }
 
     invariant every i in at..layers.size { model.allows_place(knots[i]) }
+    invariant every i in at..layers.size {
+      any stop in layers[i] { identical(stop.knot, knots[i]) }
+    }
+
     invariant every i in at + 1..layers.size {
       knots[i].split - knots[i - 1].split >= model.min_inputs
     }

@@ -13,10 +13,33 @@ pub type Multiples {
   // right at an input is in the gaps on both sides of it.
   pub readonly gaps: List<Knot> = [],
 }
-  claim every knot in @gaps { @model.allows_place(knot) }
+  claim @model.min_inputs >= 1 and @model.min_inputs <= @model.inputs.xs.size
+  claim every knot in @gaps {
+    @model.allows_place(knot) and is_on_step(knot, @model, @step)
+  }
+  claim every i in 0..@gaps.size {
+    every j in i + 1..@gaps.size { @gaps[i].split < @gaps[j].split }
+  }
+
+// Whether x is within a last digit of a multiple. Any x is, if it's too many steps to count.
+pub spec fn is_multiple(x: F64, step: F64) -> Bool {
+  not (x / step).is_finite() or (x - (x / step).round() * step).abs() <= F64.epsilon() * x.abs()
+}
+
+pub spec fn is_on_step(knot: Knot, model: Model, step: F64) -> Bool {
+  is_multiple(model.inputs.x_scale.restore(knot.x), step)
+}
+
+pub spec fn Multiples.allows_place(self, knot: Knot) -> Bool {
+  @model.allows_place(knot) and is_on_step(knot, @model, @step)
+}
+
+pub spec fn Multiples.allows(self, knots: [Knot]) -> Bool {
+  @model.allows(knots) and every knot in knots { is_on_step(knot, @model, @step) }
+}
 
 pub fn Multiples.new(model: Model, step: F64) -> Multiples {
-  proved require model.min_inputs >= 1
+  proved require 1 <= model.min_inputs <= model.inputs.xs.size
   claim identical(result.model, model) and identical(result.step, step)
 
   bare = Multiples { model, step }
@@ -31,14 +54,16 @@ pub fn Multiples.new(model: Model, step: F64) -> Multiples {
 // The multiples in a gap that are next to x on each side, or else next to the end that's nearest x.
 pub fn Multiples.around(self, split: Int, x: F64) -> List<Knot> {
   proved require 1 <= split < @model.inputs.xs.size
-  claim every knot in result { knot.split == split and knot.is_in_gap(@model.inputs.xs) }
+  claim every knot in result {
+    knot.split == split and knot.is_in_gap(@model.inputs.xs) and is_on_step(knot, @model, @step)
+  }
 
   x_scale = @model.inputs.x_scale
   var found = List<Knot>()
   for multiple in floor_and_ceiling(x_scale.restore(@model.knot_near(split, x).x), @step) {
     // One that's outside the gap becomes its end, which may be the same multiple but for rounding.
     knot = @model.knot_near(split, x_scale.apply(multiple))
-    if is_multiple(x_scale.restore(knot.x), @step) { _ = found.push_unique(knot) }
+    if is_at_multiple(x_scale.restore(knot.x), @step) { _ = found.push_unique(knot) }
   }
 
   found
@@ -46,7 +71,7 @@ pub fn Multiples.around(self, split: Int, x: F64) -> List<Knot> {
 
 // The few multiples that are nearest to a knot on each side, in its own gap and in others.
 pub fn Multiples.near(self, knot: Knot) -> List<Knot> {
-  claim every place in result { @model.allows_place(place) }
+  claim every place in result { @allows_place(place) }
 
   step = @model.inputs.x_scale.apply_distance(@step)
   at = @gaps.partition_point(gap => gap.split < knot.split)
@@ -62,8 +87,7 @@ pub fn Multiples.near(self, knot: Knot) -> List<Knot> {
 
 // As many knots as the multiples have room for, each as far to the left as it may be.
 pub fn Multiples.packed(self) -> List<Knot> {
-  claim every knot in result { @model.allows_place(knot) }
-  claim every i in 1..result.size { result[i].split - result[i - 1].split >= @model.min_inputs }
+  claim @allows(result)
 
   var knots = List<Knot>()
   for knot in @gaps {
@@ -87,7 +111,7 @@ fn floor_and_ceiling(x: F64, step: F64) -> [F64; 2] {
   }
 }
 
-fn is_multiple(x: F64, step: F64) -> Bool {
+fn is_at_multiple(x: F64, step: F64) -> Bool {
   count = x / step
   not count.is_finite() or (x - count.round() * step).abs() <= F64.epsilon() * x.abs()
 }

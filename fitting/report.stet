@@ -13,7 +13,7 @@ pub fn corners(model: Model, chain: Chain) -> List<Corner> {
   claim if fails { fails Problem.too_extreme }
   claim if succeeds { result.size == chain.knots.size + 2 }
   claim if succeeds {
-    every i, end in result { end.x == corner_x(model, chain.knots, i) }
+    every i, end in result { identical(end.x, corner_x(model, chain.knots, i)) }
   }
 
   claim if succeeds {
@@ -32,7 +32,10 @@ pub fn corners(model: Model, chain: Chain) -> List<Corner> {
   var found: List<Corner> = [corner(inputs, lines[0], inputs.xs[0])]
   for i, line in lines {
     invariant found.size == i + 1
-    invariant every k, end in found { end.x == corner_x(model, chain.knots, k) and end.is_finite() }
+    invariant every k, end in found {
+      identical(end.x, corner_x(model, chain.knots, k)) and end.is_finite()
+    }
+
     invariant every k in 0..i {
       if model.is_flat(k, count) { found[k].y == found[k + 1].y }
     }

@@ -13,9 +13,17 @@ const grid_size = 64
 // If rounding several knots adds less than this share to the error, other places aren't searched.
 const negligible_loss = 1e-6
 
+pub spec fn is_on(multiples: Multiples, chain: Chain, count: Int) -> Bool {
+  chain.knots.size == count and multiples.allows(chain.knots)
+}
+
 // For each of the chains that were found without a step, the best with as many knots on the
 // multiples. It stops if they have no room for more.
 pub fn contenders(multiples: Multiples, free: [Chain]) -> List<Chain> {
+  proved require free.size >= 1 and every count, chain in free { chain.knots.size == count }
+  claim 1 <= result.size <= free.size
+  claim every count, chain in result { is_on(multiples, chain, count) }
+
   packed = multiples.packed()
   var chains: List<Chain> = [multiples.model.chain([])]
   for count in 1..min(free.size, packed.size + 1) {
@@ -27,6 +35,9 @@ pub fn contenders(multiples: Multiples, free: [Chain]) -> List<Chain> {
 
 // `roomy` is any choice of as many multiples that leaves each segment its inputs.
 fn best_chain(multiples: Multiples, free: Chain, roomy: [Knot]) -> Chain {
+  proved require multiples.allows(roomy) and 1 <= roomy.size == free.knots.size
+  claim is_on(multiples, result, roomy.size)
+
   var best = settle(multiples, best_near(multiples, free.knots, roomy))
   if roomy.size > 1 and best.error <= free.error * (1.0 + negligible_loss) { return best }
 
@@ -35,8 +46,12 @@ fn best_chain(multiples: Multiples, free: Chain, roomy: [Knot]) -> Chain {
   best.keep_better(settle(multiples, best_among(multiples, roomy.map(knot => [knot] + spread))))
 
   for _ in 0..max_rounds {
+    invariant is_on(multiples, best, roomy.size)
+
     error_before = best.error
     for i in 0..roomy.size {
+      invariant is_on(multiples, best, roomy.size)
+
       moved = add_knot(multiples, best.knots_without(i), best.error) else continue
       if moved.error < best.error { best = settle(multiples, moved) }
     }
@@ -50,6 +65,8 @@ fn best_chain(multiples: Multiples, free: Chain, roomy: [Knot]) -> Chain {
 // Multiples that are spread evenly by rank. Each gap is tried at its start, middle and end, unless
 // that makes too many.
 fn grid(multiples: Multiples) -> List<Knot> {
+  claim every knot in result { multiples.allows_place(knot) }
+
   xs = multiples.model.inputs.xs
   place_count = 3 * multiples.gaps.size
   size = min(grid_size, place_count)
@@ -64,20 +81,40 @@ fn grid(multiples: Multiples) -> List<Knot> {
   knots
 }
 
+// The first candidates have to leave each segment its inputs.
 fn best_among(multiples: Multiples, candidates: [List<Knot>]) -> Chain {
+  proved require candidates.size > 0 and every places in candidates { places.size > 0 }
+  proved require every places in candidates {
+    every knot in places { multiples.allows_place(knot) }
+  }
+
+  proved require every i in 1..candidates.size {
+    candidates[i][0].split - candidates[i - 1][0].split >= multiples.model.min_inputs
+  }
+
+  claim is_on(multiples, result, candidates.size)
+
   best = combine.best_chains(multiples.model, candidates).min_by(chain => chain.error) else never
   multiples.model.chain(best.knots)
 }
 
 // The best chain of the multiples that are near some knots, and the roomy ones to fall back on.
 fn best_near(multiples: Multiples, knots: [Knot], roomy: [Knot]) -> Chain {
+  proved require multiples.allows(roomy) and 1 <= roomy.size == knots.size
+  claim is_on(multiples, result, roomy.size)
+
   best_among(multiples, List.filled_by(roomy.size, i => [roomy[i]] + multiples.near(knots[i])))
 }
 
 // Moves all the knots together, by a few multiples at a time.
 fn settle(multiples: Multiples, take start: Chain) -> Chain {
+  proved require multiples.allows(start.knots) and start.knots.size >= 1
+  claim is_on(multiples, result, (old start).knots.size)
+
   var chain = start
   for _ in 0..max_rounds {
+    invariant is_on(multiples, chain, (old start).knots.size)
+
     error_before = chain.error
     chain.keep_better(best_near(multiples, chain.knots, chain.knots))
     if has_settled(error_before, chain.error) { break }
@@ -88,11 +125,22 @@ fn settle(multiples: Multiples, take start: Chain) -> Chain {
 
 // Adds a knot at the best of all the multiples. Returns none if none gets the error under the bar.
 fn add_knot(multiples: Multiples, take knots: List<Knot>, bar: F64) -> Chain? {
+  proved require multiples.allows(knots)
+  claim if result is some(chain) { is_on(multiples, chain, (old knots).size + 1) }
+
   model = multiples.model
   left_anchors = model.left_anchors(knots)
   right_anchors = model.right_anchors(knots)
   var winner: (Int, Knot)? = none, least = bar
   for segment in 0..knots.size + 1 {
+    invariant if winner is some((at, place)) {
+      0 <= at <= knots.size
+        and multiples.allows_place(place)
+        and model.span(knots, at).0 + model.min_inputs
+          <= place.split
+          <= model.span(knots, at).1 - model.min_inputs
+    }
+
     stretch =
       Stretch.of_segment(model, knots, segment, left_anchors[segment], right_anchors[segment])
     if best_place(multiples, stretch, least) is some(best) {
@@ -106,9 +154,17 @@ fn add_knot(multiples: Multiples, take knots: List<Knot>, bar: F64) -> Chain? {
   model.chain(knots)
 }
 
+spec fn divides(multiples: Multiples, stretch: Stretch, knot: Knot) -> Bool {
+  least = multiples.model.min_inputs
+  multiples.allows_place(knot) and stretch.from + least <= knot.split <= stretch.to - least
+}
+
 // The best multiple in a stretch, if its error is under the bar. The time goes by the gaps that
 // hold multiples, however many each holds.
 fn best_place(multiples: Multiples, stretch: Stretch, bar: F64) -> Placement? {
+  proved require 0 <= stretch.from <= stretch.to <= multiples.model.inputs.xs.size
+  claim if result is some(best) { divides(multiples, stretch, best.knot) }
+
   inputs = multiples.model.inputs
   (first, last) = multiples.model.splits_within(stretch.from, stretch.to)
   gaps = multiples.gaps.filter(gap => first <= gap.split <= last)

@@ -2,6 +2,14 @@
 
 part of bends
 
+// Both calls start with the same fit without a step.
+proof fn step_only_limits(points: [Point], options: Options) {
+  claim if fit_all(points, options) succeeds {
+    fit_all(points, options.without_step()) succeeds
+      and fit_all(points, options).is_bounded_by(fit_all(points, options.without_step()))
+  }
+}
+
 // The inputs are found by sorting whole points, which comes to the same as sorting their xs.
 proof fn inputs_are_distinct_xs(xs: [F64], points: [Point]) {
   require is_rising(xs)
@@ -54,6 +62,49 @@ proof fn segments_cover_inputs(model: Model, knots: [Knot], segments: [Segment],
   spec splits = [0] + knots.map(knot => knot.split) + [xs.size]
 
   runs_cover_inputs(segments, xs, splits, model.min_inputs)
+}
+
+proof fn equal_inputs_are_covered(segments: [Segment], xs: [F64], same: [F64], min_inputs: Int) {
+  require xs == same, covers_enough(segments, xs, min_inputs)
+  claim covers_enough(segments, same, min_inputs)
+
+  prove every low: F64 {
+    every high: F64 {
+      xs.count(x => low <= x <= high) == same.count(x => low <= x <= high)
+    }
+  } by {
+    equal_lists_count_alike(xs, same, low, high)
+  }
+}
+
+proof fn same_ends_cover_inputs(segments: [Segment], same: [Segment], xs: [F64], min_inputs: Int) {
+  require covers_enough(segments, xs, min_inputs), same.size == segments.size
+  require every i, segment in same {
+    identical(segment.start, segments[i].start) and identical(segment.end, segments[i].end)
+  }
+
+  claim covers_enough(same, xs, min_inputs)
+}
+
+// If there's no room for one more bend, there's none for several.
+proof fn all_were_tried(found: Fit, model: Model, points: [Point], options: Options) {
+  require model.min_inputs == options.min_inputs, model.min_inputs >= 2
+  require model.flat_first == options.flat_first, model.flat_last == options.flat_last
+  require model.inputs.xs.size == distinct_xs(points).size
+  require model.inputs.point_count == points.count(point => point.weight > 0.0)
+  require not model.has_room_for(found.scores.size)
+    or found.scores.size > (options.max_bends else found.scores.size)
+  claim found.has_tried_all(points, options)
+}
+
+proof fn equal_lists_count_alike(a: [F64], b: [F64], low: F64, high: F64) {
+  require a == b
+  claim a.count(x => low <= x <= high) == b.count(x => low <= x <= high)
+  decreases a.size
+
+  if a.size > 0 {
+    equal_lists_count_alike(a[..a.size - 1], b[..b.size - 1], low, high)
+  }
 }
 
 proof fn runs_cover_inputs(segments: [Segment], xs: [F64], splits: [Int], min_inputs: Int) {
