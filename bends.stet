@@ -170,6 +170,19 @@ pub fn fit(points: [Point], options: Options = Options {}) -> Fit fails Problem 
     succeeds == (fit_all(points, options.without_strays()) succeeds)
   }
 
+  // Nor does a step, unless even a straight line is too extreme.
+  spec plain = options.without_strays().without_step()
+  claim if options.are_good() and fit_all(points, Options { ..plain, max_bends: 0 }) succeeds {
+    succeeds == (fit_all(points, plain) succeeds)
+  } by {
+    step_keeps_fits(points, options.without_strays())
+    step_only_limits(points, options.without_strays())
+  }
+
+  claim if succeeds { fit_all(points, plain) succeeds } by {
+    step_only_limits(points, options.without_strays())
+  }
+
   // But for the strays and their mark, it's the fit that giving them a weight of 0 would get.
   claim if succeeds {
     result.is_same_as(fit_all(kept(points, result.strays), options.without_strays()))
@@ -330,6 +343,10 @@ fn on_multiples(
   proved require can_describe(multiples.model, chains, confidence)
   proved require free.bends.size < chains.size and free.suits(multiples.model)
   claim if fails { fails :too_extreme }
+  claim if fails {
+    best_fit(multiples.model, [multiples.model.chain([])], penalty, confidence) fails
+  }
+
   claim if succeeds { result.suits(multiples.model) and result.is_bounded_by(free) }
   claim if succeeds {
     every bend in result.bends { is_multiple(bend.x, multiples.step) }
@@ -337,6 +354,7 @@ fn on_multiples(
 
   // Further bends would only make up for the rounding of the real ones.
   rounded = stepped.contenders(multiples, chains[..free.bends.size + 1])
+  prove identical(rounded[..1], [multiples.model.chain([])])
   found = best_finite_fit(multiples.model, rounded, penalty, confidence)
   if found.bends.size < free.bends.size { return found }
 
@@ -358,6 +376,8 @@ fn best_finite_fit(model: Model, chains: [Chain], penalty: F64, confidence: F64)
   claim if succeeds {
     result.suits(model) and result.bends_as_one_of(chains, model)
   }
+
+  claim if fails { best_fit(model, chains[..1], penalty, confidence) fails }
 
   for size in reverse 2..chains.size + 1 {
     found = best_fit(model, chains[..size], penalty, confidence) catch _ { continue }

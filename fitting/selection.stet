@@ -16,6 +16,7 @@ pub spec fn are_contenders(model: Model, chains: [Chain]) -> Bool {
 pub fn contenders(model: Model, penalty: F64, max_knots: Int?, lookahead: Int) -> List<Chain> {
   proved require model.min_inputs >= 1 and model.has_room_for(0)
   claim result.size >= 1 and are_contenders(model, result) and model.has_room_for(result.size - 1)
+  claim if max_knots == 0 { identical(result, [model.chain([])]) }
   claim if max_knots is some(most) and most >= 0 { result.size <= most + 1 }
   claim if pattern.is_left_by(model, best(result, scores(model, result, penalty))) {
     not may_try(model, max_knots, result.size)

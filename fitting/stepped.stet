@@ -21,7 +21,7 @@ pub spec fn is_on(multiples: Multiples, chain: Chain, count: Int) -> Bool {
 // multiples. It stops if they have no room for more.
 pub fn contenders(multiples: Multiples, free: [Chain]) -> List<Chain> {
   proved require free.size >= 1 and every count, chain in free { chain.knots.size == count }
-  claim 1 <= result.size <= free.size
+  claim 1 <= result.size <= free.size and identical(result[0], multiples.model.chain([]))
   claim every count, chain in result { is_on(multiples, chain, count) }
 
   packed = multiples.packed()

@@ -10,6 +10,17 @@ proof fn step_only_limits(points: [Point], options: Options) {
   }
 }
 
+// The last resort with a step is the very fit that allows no bends.
+proof fn step_keeps_fits(points: [Point], options: Options) {
+  spec free = options.without_step()
+  spec straight = Options { ..free, max_bends: 0 }
+  claim if options.are_good()
+      and fit_all(points, options) fails
+      and fit_all(points, free) succeeds {
+    not (fit_all(points, straight) succeeds)
+  }
+}
+
 // The inputs are found by sorting whole points, which comes to the same as sorting their xs.
 proof fn inputs_are_distinct_xs(xs: [F64], points: [Point]) {
   require is_rising(xs)
