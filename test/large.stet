@@ -14,6 +14,14 @@ fn main() {
     panic("the two bends weren't found")
   }
 
+  // Nearly every gap holds a multiple of the finer step.
+  for step in [0.01, 1e-6] {
+    places = bends.fit(points, Options { step }).bends.map(bend => bend.x)
+    if places.map(x => x.round_to(2)) != [0.41, 0.73] or places.any(x => x != x.round_to(6)) {
+      panic("the two bends weren't put on the multiples")
+    }
+  }
+
   dropouts = List.filled_by(1000, i => 200 * i)
   for i in dropouts { points[i].y = -1.0 }
 

@@ -122,8 +122,15 @@ test "a step only gets awkward numbers refused if even a straight line would be"
   seed: u32,
   flats: Flats,
 ) {
-  points = samples.awkward(each(0.0, 0.05), seed)
   step = [1.0, 0.1, 7.0, 1e8, 1e300, 1e-300, 5e-324][seed % 7]
+  check_awkward(samples.awkward(each(0.0, 0.05), seed), flats, step)
+}
+
+test "awkward numbers whose straight line is too extreme may be refused with a step" {
+  check_awkward(samples.awkward(0.05, 481), Flats {}, 7.0)
+}
+
+fn check_awkward(points: [Point], flats: Flats, step: F64) {
   options = Options { flat_first: flats.first, flat_last: flats.last, min_inputs: 2 }
   free = fit(points, options) catch _ {
     expect fit(points, Options { ..options, step }) fails :too_extreme
