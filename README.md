@@ -35,8 +35,9 @@ That prints `Bend at 22.9 (22.1 to 23.6)`. [demo/main.stet](demo/main.stet) fits
 | `penalty` | 2.0 | Each bend adds this many times ln(number of points) to the score. Raise it for fewer bends. |
 | `lookahead` | 4 | How many more bends than the best fit so far are tried. While that fit leaves a pattern, the search goes on regardless, as far as `max_bends` and the data allow. |
 | `max_strays` | 0 | The most points that may be set aside as [strays](#strays). At 0, none are looked for. |
+| `step` | none | Puts each bend at a [whole multiple](#bends-on-whole-or-half-degrees) of this, which has to be finite and more than 0. |
 
-It fails with a `Problem` for a number that isn't finite, a negative weight, a bad option, too little data, or numbers so extreme that a float can't hold the fit. Allowing strays doesn't change what's refused.
+It fails with a `Problem` for a number that isn't finite, a negative weight, a bad option, too little data, or numbers so extreme that a float can't hold the fit. Allowing strays doesn't change what's refused. Nor does a step, unless a float can't hold even a straight line through the points.
 
 ## What comes out
 | In a `Fit` | Meaning |
@@ -53,8 +54,37 @@ It fails with a `Problem` for a number that isn't finite, a negative weight, a b
 ### If a fit leaves a pattern
 It's still the best by the score, and every number of bends that your limits allow was tried. But the lines don't describe the points, so don't rely on its bends, ranges or noise. Plot the residuals, `y - fit.predict(x)`, to see why.
 - **The shape has more bends than were allowed.** If `scores` has `max_bends + 1` entries, raise `max_bends` or set it to `none`. Otherwise the data had no room for more, and a lower `min_inputs` may help.
-- **An option holds the fit back,** such as a flat end that isn't flat, or a high `penalty`.
+- **An option holds the fit back,** such as a flat end that isn't flat, a high `penalty`, or a `step` that's too coarse.
 - **It's a smooth curve, or the readings drift together.** More bends would only chase it. Transform y, average the readings over longer periods, or use another kind of model. Bills that repeat each year are better fitted against the temperature than against the month.
+
+## Bends on whole or half degrees
+Tables of degree days come at whole or half degrees. Set `step` to get a bend that you can look up, with the slopes and the base load that go with it.
+
+```stet
+import local/bends { Options, Point }
+
+fn main() {
+  // The bills from above, which bend at 22.9 without a step.
+  usage = [30.0, 31.0, 29.0, 30.0, 33.0, 40.0, 44.0, 52.0, 57.0]
+  points = List.filled_by(usage.size, i => Point { x: F64(16 + 2 * i), y: usage[i] })
+
+  fit = bends.fit(points, Options { flat_first: true, step: 0.5 })
+  if fit.leaves_pattern { Console.print("The lines leave a pattern, so don't rely on them") }
+
+  for bend in fit.bends {
+    range = "{bend.x_range.low.to_fixed(1)} to {bend.x_range.high.to_fixed(1)}"
+    Console.print("Bend at {bend.x} ({range}), with a base load of {bend.y.to_fixed(1)}")
+  }
+}
+```
+That prints `Bend at 23 (22.1 to 23.6), with a base load of 30.0`.
+
+- **The bends** are at the multiples that fit best, counted from x = 0. Those needn't be the nearest to the bends without a step. A single bend is the best there is. For several the search is local, and matched a full search on over 99% of small random samples.
+- **The lines, scores, noise and marks** are those of the fit on the multiples, and a bend costs as many degrees of freedom as ever.
+- **There are never more bends than without a step.** Each number up to that is tried, whatever the `lookahead`. You may get fewer, or none, if the multiples don't leave each segment `min_inputs`, or a bend there isn't worth its penalty.
+- **Ranges aren't rounded,** since the true bend may lie anywhere. With as many bends, each takes in what it does without a step. They span what's plausible beside the returned fit, so they err on the wide side when the points place a bend more closely than the step does. With a step of 1, 95% ranges held the true bend in 96% of years of 12 readings, and 99% with 365.
+- **The search for strays ignores the step,** but their misses are from the returned lines. A coarse step adds to the noise, so a small stray may have to stay.
+- **Time** doesn't grow as the step gets finer. With one or two bends a step adds about a fifth, from 365 points to a million. With 9 to 24 bends it adds half, and at worst doubles the time, mostly because the ranges are found both with and without it.
 
 ## Strays
 One mistyped bill or dropped reading can add bends and widen ranges. Set `max_strays` to fit without such points, and to learn which they were.
@@ -82,6 +112,7 @@ No more go than `max_strays`, or than a quarter of the points of positive weight
 ### If a fit keeps strays
 Those that stayed still pull on its bends, ranges and noise, so don't rely on them. The list may even be empty, since strays that stay can raise the noise until no other may go.
 - **If `max_strays` is under a quarter of your points,** raise it.
+- **If you gave a `step`,** see whether they go without it. If so, give them a weight of 0.
 - **Otherwise too many readings are bad, or the rest have too few inputs.** Look at the largest residuals, mend those points or give them a weight of 0, and fit again. If they look right, see the limits below.
 
 ### The rule
@@ -134,6 +165,7 @@ The search for bends is run eight or so times, the first on all the points, stra
 - The package never panics, and every call finishes. Running out of memory isn't covered, and nor is how long a call takes.
 - Bad input is refused. Good input gets a fit or is refused as `too_extreme`, and every other refusal gives a true reason. Input is good if the options are in range, the numbers are finite, no weight is negative, and there are `min_inputs` distinct xs and a point to spare for the noise. That ordinary numbers are never `too_extreme` is only tested.
 - Allowing strays never turns a fit into a refusal, or a refusal into a fit.
+- A step never turns a refusal into a fit. It only turns a fit into a refusal if a `max_bends` of 0 would too.
 
 **Proved,** of every fit that's returned:
 - Apart from its strays and their mark, it's exactly the fit with nothing set aside that those points would get with a weight of 0. So from here on, the data is the points that were kept, except where strays are named.
@@ -145,7 +177,8 @@ The search for bends is run eight or so times, the first on all the points, stra
 - A bend is marked as poorly located exactly when the range that was found reaches an end of the data.
 - The score for its number of bends is below each score for fewer, and no higher than any that was tried for more. That the scores are worked out rightly, and that an unmarked fit has tried its `lookahead`, is only tested.
 - It has at most `max_bends` bends.
-- If it's marked as leaving a pattern, it has a score for every number of bends that `max_bends`, `min_inputs` and the number of points allow. That the right fits are marked is only tested.
+- If it has no step and is marked as leaving a pattern, it has a score for every number of bends that `max_bends`, `min_inputs` and the number of points allow. That the right fits are marked is only tested.
+- With a step, each bend is a multiple of it, to within about two parts in 1e16 or because the step is finer than that. The fit has no more bends than the same kept points get without a step, and with as many, each range takes in the one without. That the best multiples are chosen, and that every number of bends that they have room for is tried, is only tested.
 
 **Checked on every call:** that no number of the fit has overflowed, and that the two fitted lines at each bend agree but for rounding. If not, the fit is refused as `too_extreme`. Also that each stray misses the returned lines by more than three times the noise, divided by the root of its weight. If not, it stays.
 
@@ -155,4 +188,5 @@ The search for bends is run eight or so times, the first on all the points, stra
 - The mark for a pattern is compared with the rule, worked out from that plain regression.
 - Drawn weights are multiplied by drawn numbers, and only the noise may change. That rests on rounding their ratios, and NOTES.md has the rare tie that's exempt.
 - test/statistics.stet counts false bends, and how often ranges hold the truth. test/patterns.stet counts false patterns.
+- Fits with a step are compared with the plain regression, and their bends with a full search of the multiples. test/steps.stet times them, and counts how often ranges hold the truth.
 - Drawn points with strays are shuffled and have their weights scaled, and the same points have to go. test/strays.stet counts how often just the bad readings do.
