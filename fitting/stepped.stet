@@ -50,8 +50,6 @@ fn best_chain(multiples: Multiples, free: Chain, roomy: [Knot]) -> Chain {
 
     error_before = best.error
     for i in 0..roomy.size {
-      invariant is_on(multiples, best, roomy.size)
-
       moved = add_knot(multiples, best.knots_without(i), best.error) else continue
       if moved.error < best.error { best = settle(multiples, moved) }
     }
@@ -113,8 +111,6 @@ fn settle(multiples: Multiples, take start: Chain) -> Chain {
 
   var chain = start
   for _ in 0..max_rounds {
-    invariant is_on(multiples, chain, (old start).knots.size)
-
     error_before = chain.error
     chain.keep_better(best_near(multiples, chain.knots, chain.knots))
     if has_settled(error_before, chain.error) { break }

@@ -78,14 +78,6 @@ proof fn segments_cover_inputs(model: Model, knots: [Knot], segments: [Segment],
 proof fn equal_inputs_are_covered(segments: [Segment], xs: [F64], same: [F64], min_inputs: Int) {
   require xs == same, covers_enough(segments, xs, min_inputs)
   claim covers_enough(segments, same, min_inputs)
-
-  prove every low: F64 {
-    every high: F64 {
-      xs.count(x => low <= x <= high) == same.count(x => low <= x <= high)
-    }
-  } by {
-    equal_lists_count_alike(xs, same, low, high)
-  }
 }
 
 proof fn same_ends_cover_inputs(segments: [Segment], same: [Segment], xs: [F64], min_inputs: Int) {
@@ -106,16 +98,6 @@ proof fn all_were_tried(found: Fit, model: Model, points: [Point], options: Opti
   require not model.has_room_for(found.scores.size)
     or found.scores.size > (options.max_bends else found.scores.size)
   claim found.has_tried_all(points, options)
-}
-
-proof fn equal_lists_count_alike(a: [F64], b: [F64], low: F64, high: F64) {
-  require a == b
-  claim a.count(x => low <= x <= high) == b.count(x => low <= x <= high)
-  decreases a.size
-
-  if a.size > 0 {
-    equal_lists_count_alike(a[..a.size - 1], b[..b.size - 1], low, high)
-  }
 }
 
 proof fn runs_cover_inputs(segments: [Segment], xs: [F64], splits: [Int], min_inputs: Int) {
