@@ -1,7 +1,7 @@
 # Notes
 
 ## Open questions
-- **What if no fit on the multiples can be held in floats, though the fit without a step can?** A step shouldn't change what's refused, so a fit that's too extreme gives way to one with fewer bends. But if even the straight line overflows, rules 7 and 14 leave nothing to return, and we refuse it as `too_extreme`.
+- **What if no fit on the multiples can be held in floats, though the fit without a step can?** A step shouldn't change what's refused, so a fit that's too extreme gives way to one with fewer bends, and its score isn't listed. But if even the straight line overflows, rules 7 and 14 leave nothing to return, and we refuse it as `too_extreme`.
 
 ## Rules that must always hold
 1. Neighboring segments always meet.

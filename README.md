@@ -175,7 +175,7 @@ The search for bends is run eight or so times, the first on all the points, stra
 - A segment that was asked to be flat has ends of one height, a slope of 0 and a slope's range of just 0.
 - Every number is finite, and each range holds its estimate. The bends' ranges are within the data, and neither edge of one is left of the same edge of the one before. How wide a range should be is only tested.
 - A bend is marked as poorly located exactly when the range that was found reaches an end of the data.
-- The score for its number of bends is below each score for fewer, and no higher than any that was tried for more. That the scores are worked out rightly, and that an unmarked fit has tried its `lookahead`, is only tested.
+- The score for its number of bends is below each score for fewer, and no higher than any that's listed for more. That the scores are worked out rightly, and that an unmarked fit has tried its `lookahead`, is only tested.
 - It has at most `max_bends` bends.
 - If it has no step and is marked as leaving a pattern, it has a score for every number of bends that `max_bends`, `min_inputs` and the number of points allow. That the right fits are marked is only tested.
 - With a step, each bend is a multiple of it, to within about two parts in 1e16 or because the step is finer than that. The fit has no more bends than the same kept points get without a step, and with as many, each range takes in the one without. That the best multiples are chosen, and that every number of bends that they have room for is tried, is only tested.
