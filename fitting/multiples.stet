@@ -102,9 +102,10 @@ fn floor_and_ceiling(x: F64, step: F64) -> [F64; 2] {
   count = x / step
   if not count.is_finite() { return [x, x] }  // The step is far finer than the last digit of x.
 
-  // 146 / 10 is the 14.6 that a table has, and 146 × 0.1 is a last digit off.
+  // 146 / 10 is the 14.6 that a table has, and 146 × 0.1 is a last digit off. With a larger count,
+  // that digit is most of a step, and the quotient might not pass as a multiple.
   per_unit = 1.0 / step
-  if per_unit.is_finite() and per_unit == per_unit.round() {
+  if count.abs() < 1e15 and per_unit.is_finite() and per_unit == per_unit.round() {
     [count.floor() / per_unit, count.ceil() / per_unit]
   } else {
     [count.floor() * step, count.ceil() * step]

@@ -37,6 +37,14 @@ test "a place is between two multiples, which are spelled as a table has them" {
 test "a step that's about as fine as the last digit, or finer, has a multiple everywhere" (
   seed: u32,
 ) {
+  check_fine_steps(seed)
+}
+
+test "a step of a last digit or two has its multiples, even if its inverse is whole" {
+  check_fine_steps(3907700730)
+}
+
+fn check_fine_steps(seed: Int) {
   var rng = random.new(seed)
   inputs = inputs_at([0.0, 1.0, 30.0, 31.0])
   step = each(1e-13, 1e-14, 1e-15, 1e-16, 10.0.pow(-13.0 - 4.0 * rng.float()), 1e-300, 5e-324)
