@@ -53,7 +53,7 @@ It fails with a `Problem` for a number that isn't finite, a negative weight, a b
 
 ### If a fit leaves a pattern
 It's still the best by the score, and every number of bends that your limits allow was tried. But the lines don't describe the points, so don't rely on its bends, ranges or noise. Plot the residuals, `y - fit.predict(x)`, to see why.
-- **The shape has more bends than were allowed.** If `scores` has `max_bends + 1` entries, raise `max_bends` or set it to `none`. Otherwise the data had no room for more, and a lower `min_inputs` may help.
+- **The shape has more bends than were allowed.** If `scores` has `max_bends + 1` entries, raise `max_bends` or set it to `none`. Otherwise the data had no room for more, and a lower `min_inputs` may help. A `step` limits the number of bends too, so first see whether the mark goes without it.
 - **An option holds the fit back,** such as a flat end that isn't flat, a high `penalty`, or a `step` that's too coarse.
 - **It's a smooth curve, or the readings drift together.** More bends would only chase it. Transform y, average the readings over longer periods, or use another kind of model. Bills that repeat each year are better fitted against the temperature than against the month.
 
@@ -81,9 +81,9 @@ That prints `Bend at 23 (22.1 to 23.6), with a base load of 30.0`.
 
 - **The bends** are at the multiples that fit best, counted from x = 0. Those needn't be the nearest to the bends without a step. A single bend is the best there is. For several the search is local, and matched a full search on over 99% of small random samples.
 - **The lines, scores, noise and marks** are those of the fit on the multiples, and a bend costs as many degrees of freedom as ever.
-- **There are never more bends than without a step.** Each number up to that is tried, whatever the `lookahead`. You may get fewer, or none, if the multiples don't leave each segment `min_inputs`, or a bend there isn't worth its penalty.
-- **Ranges aren't rounded,** since the true bend may lie anywhere. With as many bends, each takes in what it does without a step. They span what's plausible beside the returned fit, so they err on the wide side when the points place a bend more closely than the step does. With a step of 1, 95% ranges held the true bend in 96% of years of 12 readings, and 99% with 365.
-- **The search for strays ignores the step,** but their misses are from the returned lines. A coarse step adds to the noise, so a small stray may have to stay.
+- **There are never more bends than the same kept points get without a step.** Each number up to that is tried, whatever the `lookahead`. You may get fewer, or none, if the multiples don't leave each segment `min_inputs`, or a bend there isn't worth its penalty.
+- **Ranges aren't rounded,** since the true bend may lie anywhere. With the same kept points and as many bends, each takes in what it does without a step. They span what's plausible beside the returned fit, so they err on the wide side when the points place a bend more closely than the step does. With a step of 1, 95% ranges held the true bend in 96% of years of 12 readings, and 99% with 365.
+- **The search for strays ignores the step,** but their misses are from the returned lines. A coarse step adds to the noise, so a small stray may have to stay. The fit is then marked `keeps_strays`, and may have more bends than if you gave no step.
 - **Time** doesn't grow as the step gets finer. With one or two bends a step adds about a fifth, from 365 points to a million. With 9 to 24 bends it adds half, and at worst doubles the time, mostly because the ranges are found both with and without it.
 
 ## Strays
@@ -165,11 +165,11 @@ The search for bends is run eight or so times, the first on all the points, stra
 - The package never panics, and every call finishes. Running out of memory isn't covered, and nor is how long a call takes.
 - Bad input is refused. Good input gets a fit or is refused as `too_extreme`, and every other refusal gives a true reason. Input is good if the options are in range, the numbers are finite, no weight is negative, and there are `min_inputs` distinct xs and a point to spare for the noise. That ordinary numbers are never `too_extreme` is only tested.
 - Allowing strays never turns a fit into a refusal, or a refusal into a fit.
-- A step never turns a refusal into a fit. It only turns a fit into a refusal if a `max_bends` of 0 would too.
+- A step never turns a refusal into a fit. One that's finite and more than 0 turns a fit into a refusal only where a straight line (`max_bends: 0`, with no step) is refused too.
 
 **Proved,** of every fit that's returned:
-- Apart from its strays and their mark, it's exactly the fit with nothing set aside that those points would get with a weight of 0. So from here on, the data is the points that were kept, except where strays are named.
-- There are no more strays than `max_strays`, or than a quarter of the points of positive weight. Each has a positive weight, and its miss is its y less the prediction. With `max_strays` at 0 there's no mark. That the right points go, in the right order, and that the right fits are marked, is only tested.
+- Apart from `strays` and `keeps_strays`, it's exactly the fit that you'd get by giving its strays a weight of 0 and allowing none. So from here on, the data is the points that were kept, except where strays are named.
+- There are no more strays than `max_strays`, or than a quarter of the points of positive weight. Each has a positive weight, and its miss is its y less the prediction. With `max_strays` at 0, `keeps_strays` is false. That the right points go, in the right order, and that the right fits are marked, is only tested. So an unmarked fit may still hold a wild point, and a good point may be listed as a stray. [REVIEWS.md](REVIEWS.md) has cases of both.
 - The segments run from the smallest x of positive weight to the largest. Neighbors share their end exactly, the bend is there, and `predict` passes through each end. It only gives a NaN for a NaN.
 - Each segment has at least `min_inputs` distinct xs of its own. One that's right at a bend counts for only one side.
 - A segment that was asked to be flat has ends of one height, a slope of 0 and a slope's range of just 0.
@@ -178,11 +178,12 @@ The search for bends is run eight or so times, the first on all the points, stra
 - The score for its number of bends is below each score for fewer, and no higher than any that's listed for more. That the scores are worked out rightly, and that an unmarked fit has tried its `lookahead`, is only tested.
 - It has at most `max_bends` bends.
 - If it has no step and is marked as leaving a pattern, it has a score for every number of bends that `max_bends`, `min_inputs` and the number of points allow. That the right fits are marked is only tested.
-- With a step, each bend is a multiple of it, to within about two parts in 1e16 or because the step is finer than that. The fit has no more bends than the same kept points get without a step, and with as many, each range takes in the one without. That the best multiples are chosen, and that every number of bends that they have room for is tried, is only tested.
+- With a step, each bend is a multiple of it, but for rounding in the last digit. That the best multiples are chosen, and that each number of bends is tried, is only tested.
+- With a step, it has no more bends than the same kept points get with no step and no strays allowed. If it has as many, each of its ranges takes in that fit's. A step can change which points are kept, so a call that allows strays may get more bends with a step than without.
 
 **Checked on every call:** that no number of the fit has overflowed, and that the two fitted lines at each bend agree but for rounding. If not, the fit is refused as `too_extreme`. Also that each stray misses the returned lines by more than three times the noise, divided by the root of its weight. If not, it stays.
 
-**Only tested:** that the numbers are right. No proof says that the fit is the least-squares one, that a slope matches its segment's ends, or that a range spans what's plausible and never stops just for `min_inputs`.
+**Only tested:** that the numbers are right. No proof says that the fit is the least-squares one, that a slope matches its segment's ends, that `predict` follows the lines between and beyond those ends, or that a range spans what's plausible and never stops just for `min_inputs`.
 - Slopes, positions, scores and the edges of ranges are compared with a plain regression and a full search (tests/plain.tests).
 - Bends' ranges get that full search on up to 120 points with one or two bends, and on twelve with three. With four or five bends, on 15 to 18 points, they're mostly compared with the fits that bend at inputs. Slopes' ranges get it on small samples, and with one bend are checked gap by gap on up to 90 points.
 - The mark for a pattern is compared with the rule, worked out from that plain regression.
