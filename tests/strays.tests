@@ -144,3 +144,29 @@ test "a hundred dropouts in a year of hours are set aside" {
   expect positions(found) == dropouts and not found.keeps_strays
   expect found.bends.map(bend => bend.x.round_to(2)) == [14.0] and found.noise.is_near(2.0, 0.01)
 }
+
+fn heating(count: Size) -> List<Point> { wobbly(count, x => 100.0 + 6.0 * max(0.0, 14.0 - x)) }
+
+// Checks that just the given points went, and that the rest have one bend and no mark.
+fn check_plain(found: Fit, gone: [Size], bend: F64) {
+  expect positions(found) == gone and not found.keeps_strays and not found.leaves_pattern
+  expect found.bends.size == 1 and found.bends[0].x.is_near(bend, 0.01)
+}
+
+test "a -9999 doesn't hide a dropout" {
+  var points = heating(24)
+  points[1].y = 0.0
+  points[9].y = -9999.0
+  found = fit(points, Options { flat_last: true, max_strays: 5 })
+  check_plain(found, [1, 9], 14.19)
+  expect found.strays[0].miss.is_near(-178.2, 0.1) and found.strays[1].miss.is_near(-10129.5, 0.1)
+  expect found.segments[0].slope.is_near(-5.97, 0.01) and found.noise.is_near(2.09, 0.01)
+}
+
+test "a -9999 doesn't hide a dropout among twelve bills" {
+  var points = bills.map(((x, y, weight)) => Point { x, y: F64(y), weight: F64(weight) })
+  for (i, y) in [(3, 65.0), (6, -9999.0), (11, 0.0)] { points[i].y = y }
+  found = fit(points, Options { flat_last: true, max_strays: 3 })
+  check_plain(found, [6, 11], 14.62)
+  expect found.segments[0].slope.is_near(-6.12, 0.01) and found.noise.is_near(17.64, 0.01)
+}
