@@ -1,0 +1,81 @@
+// Draws readings that leave no doubt about their strays, and checks how often just those go.
+
+import bends { Options, Point }
+import random
+
+data Trial { points: List<Point>, options: Options, bad: List<Int> = [] }
+
+fn Trial.spoil(edit self, position: Int, y: F64) {
+  @points[position].y = y
+  @bad.push(position)
+}
+
+fn Trial.is_right(self) -> Bool {
+  fit = bends.fit(@points, @options)
+  fit.strays.map(stray => Int(stray.position)) == @bad.sorted() and not fit.keeps_strays
+}
+
+// Returns false if too few of the trials are right.
+fn check(what: Str, least_share: F64, trials: [Trial]) -> Bool {
+  share = F64(trials.count(trial => trial.is_right())) / F64(trials.size)
+  Console.print("{what}: {share.to_fixed(3)}, of at least {least_share}")
+  share >= least_share
+}
+
+fn drawn(count: Size, draw: fn(edit random.Rng) -> Trial) -> List<Trial> {
+  List.filled_by(count, seed => {
+    var rng = random.new(seed)
+    draw(edit rng)
+  })
+}
+
+fn heating(x: F64) -> F64 { 100.0 + 6.0 * max(0.0, 14.0 - x) }
+
+// Readings that are spread about evenly from 0 to 24 degrees, with noise of 2.
+fn heating_readings(count: Size, edit rng: random.Rng) -> Trial {
+  points = List.filled_by(count, i => {
+    x = 24.0 * (F64(i) + 0.5 * rng.float()) / F64(count)
+    Point { x, y: heating(x) + 2.0 * rng.normal() }
+  })
+
+  Trial { points, options: Options { flat_last: true, max_strays: count } }
+}
+
+// The owner's 24 readings, with a 0 and a -9999 at each two positions.
+fn placed_pairs() -> List<Trial> {
+  points = List.filled_by(24, i => {
+    Point { x: F64(i), y: heating(F64(i)) + [2.0, -1.0, -3.0, 1.0, 3.0, -2.0, 0.0][i % 7] }
+  })
+
+  var trials = List<Trial>()
+  for dropout in 0..24 {
+    for wild in 0..24 {
+      if wild == dropout { continue }
+      var trial = Trial { points, options: Options { flat_last: true, max_strays: 5 } }
+      trial.spoil(dropout, 0.0)
+      trial.spoil(wild, -9999.0)
+      trials.push(trial)
+    }
+  }
+
+  trials
+}
+
+// One or two dropouts, and a fill value of minus thousands or millions.
+fn unequal_strays(edit rng: random.Rng) -> Trial {
+  count = 14 + rng.below(14)
+  var trial = heating_readings(count, edit rng), order = List.filled_by(count, i => i)
+  rng.shuffle(edit order)
+  trial.spoil(order[0], -1e4 * 1000.0.pow(rng.float()))
+  for i in order[1..2 + rng.below(2)] { trial.spoil(i, 0.0) }
+  trial
+}
+
+fn main() {
+  verdicts = [
+    check("a 0 and a -9999 go from any two positions", 1.0, placed_pairs()),
+    check("a wild reading hides no dropouts", 0.98, drawn(500, unequal_strays)),
+  ]
+
+  if verdicts.has(false) { panic("a share is too low") }
+}
