@@ -170,3 +170,24 @@ test "a -9999 doesn't hide a dropout among twelve bills" {
   check_plain(found, [6, 11], 14.62)
   expect found.segments[0].slope.is_near(-6.12, 0.01) and found.noise.is_near(17.64, 0.01)
 }
+
+const doses = [0.25, 0.5, 1.0, 2.0, 3.0, 4.0, 6.0, 8.0, 12.0, 16.0, 20.0, 24.0, 32.0, 48.0]
+
+test "a dropout at the last x goes, and the readings before it stay" {
+  responses = [99, 100, 100, 99, 101, 100, 99, 100, 100, 99, 140, 220, 380, 0]
+  var points = List.filled_by(14, i => Point { x: doses[i], y: F64(responses[i]) })
+  options = Options { flat_first: true, max_strays: 3 }
+  found = fit(points, options)
+  check_plain(found, [13], 17.985)
+  check_strays(found, [(13, -700.0)])
+  expect found.segments[1].slope.is_near(20.0, 0.01) and found.noise.is_near(0.64, 0.001)
+
+  points[13].y = 700.0
+  check_strays(fit(points, options), [])
+}
+
+test "a dropout at the last x doesn't get a bend of its own" {
+  points = wobbly(15, x => 100.0 + 20.0 * max(0.0, x - 9.0)) + [Point { x: 17.0, y: 0.0 }]
+  found = fit(points, Options { flat_first: true, max_strays: 3 })
+  expect positions(found) == [15] and found.bends.size == 1 and not found.keeps_strays
+}
