@@ -71,10 +71,52 @@ fn unequal_strays(edit rng: random.Rng) -> Trial {
   trial
 }
 
+// Readings on a curve, with normal noise of the given size.
+fn along(xs: [F64], noise: F64, edit rng: random.Rng, curve: fn(F64) -> F64) -> List<Point> {
+  xs.map(x => Point { x, y: curve(x) + noise * rng.normal() })
+}
+
+// The owner's doses, of which the last reads 0.
+fn doses(edit rng: random.Rng) -> Trial {
+  xs = [0.25, 0.5, 1.0, 2.0, 3.0, 4.0, 6.0, 8.0, 12.0, 16.0, 20.0, 24.0, 32.0, 48.0]
+  points = along(xs, 2.0, edit rng, x => 100.0 + 20.0 * max(0.0, x - 18.0))
+  var trial = Trial { points, options: Options { flat_first: true, max_strays: 3 } }
+  trial.spoil(13, 0.0)
+  trial
+}
+
+// Level readings at the xs up to a bend, and a rise or a fall after it. Half are mirrored, and most
+// have their level end declared flat.
+fn with_tail(tail: [F64], slope: F64, edit rng: random.Rng) -> Trial {
+  level = List.filled_by(8 + rng.below(8), i => -1.5 * (F64(i) + 0.1 + 0.5 * rng.float()))
+  (side, is_flat) = (if rng.chance(0.5) { 1.0 } else { -1.0 }, rng.chance(0.7))
+  xs = (level + tail).map(x => side * x)
+  Trial {
+    points: along(xs, 1.0, edit rng, x => 100.0 + slope * max(0.0, side * x)),
+    options: Options {
+      flat_first: is_flat and side > 0.0,
+      flat_last: is_flat and side < 0.0,
+      max_strays: 3,
+    },
+  }
+}
+
+// Three readings rise at widening gaps, and the one after them reads 0.
+fn dropout_at_an_end(edit rng: random.Rng) -> Trial {
+  growth = 1.8 + rng.float()
+  tail = List.filled_by(4, i => growth.powi(i + 1))
+  slope = 10.0 + 30.0 * rng.float()
+  var trial = with_tail(tail, slope, edit rng)
+  trial.spoil(trial.points.size - 1, 0.0)
+  trial
+}
+
 fn main() {
   verdicts = [
     check("a 0 and a -9999 go from any two positions", 1.0, placed_pairs()),
     check("a wild reading hides no dropouts", 0.98, drawn(500, unequal_strays)),
+    check("just the last dose goes", 0.9, drawn(500, doses)),
+    check("just a dropout at an end goes", 0.97, drawn(500, dropout_at_an_end)),
   ]
 
   if verdicts.has(false) { panic("a share is too low") }
