@@ -13,7 +13,7 @@ const faintest_pattern = 0.1
 data Piece { from: Int, to: Int, anchors: Line, fixed_slope: F64?, line: Line }
 
 pub type Others {
-  inputs: Inputs,
+  pub readonly inputs: Inputs,
   pub readonly min_inputs: Size,
   knots: List<Knot>,
   pieces: List<Piece>,
@@ -64,6 +64,12 @@ pub fn Others.new(take points: List<Point>, options: Options) -> Others fails Pr
 // The noise in the caller's units, in which two fits can be compared.
 pub fn Others.given_noise(self) -> F64 {
   @inputs.y_scale.restore_deviation(@noise * @noise, @inputs.weight_scale)
+}
+
+// How much more error a fit of more points has, in units of this one's variance.
+pub fn Others.error_added_in(self, fuller: Others) -> F64 {
+  variance_ratio = (fuller.given_noise() / @given_noise()).powi(2)
+  variance_ratio * F64(fuller.degrees_of_freedom) - F64(@degrees_of_freedom)
 }
 
 // A point in the fit's own units.

@@ -2,6 +2,7 @@
 // other, and each comes back as soon as it agrees with the fit of the others.
 
 import ../bends { Options, Point, Problem }
+import ./jumps
 import ./others { Others }
 import ./runs { Runs }
 import ./student
@@ -18,6 +19,10 @@ const sure_surprise = 6.0
 
 // A point that was kept is tried again if it misses by this many times its noise.
 const retrial_miss = 2.0
+
+// How many suspects may be held back in turn. Each costs a few fits, and a steep curve would supply
+// them without end.
+const most_suspects = 4
 
 type Reading { position: Size, point: Point, is_held: Bool = false }
   where point.weight > 0.0 and point.x.is_finite() and point.y.is_finite()
@@ -65,6 +70,12 @@ pub fn strays(points: [Point], options: Options) -> List<Size> fails Problem {
     others = settle(edit readings, fit_of_others(readings, options), options)
   }
 
+  // A stray that's in the fit adds to the noise, and can pull a bend its way until it hardly
+  // misses. Only a fit without it shows what it is.
+  for _ in 0..most_suspects {
+    others = set_suspect_aside(edit readings, others, options) else break
+  }
+
   prove every reading in readings {
     reading.position < points.size and points[reading.position].weight > 0.0
   }
@@ -74,6 +85,19 @@ pub fn strays(points: [Point], options: Options) -> List<Size> fails Problem {
 }
 
 fn held_count(readings: [Reading]) -> Size { readings.count(reading => reading.is_held) }
+
+fn positions_of(readings: [Reading]) -> Set<Size> {
+  Set.of(readings.map(reading => reading.position))
+}
+
+// The readings, with those at the given positions held back or not.
+fn with_held(readings: [Reading], positions: Set<Size>, is_held: Bool) -> List<Reading> {
+  claim have_same_positions(result, readings)
+
+  readings.map(reading => {
+    if positions.has(reading.position) { Reading { ..reading, is_held } } else { reading }
+  })
+}
 
 // Brings points back and refits until no more agree. It returns the last fit.
 fn settle(edit readings: [Reading], take start: Others, options: Options) -> Others fails Problem {
@@ -114,6 +138,38 @@ fn hold_back_doubtful(edit readings: [Reading], others: Others) -> Bool {
   }
 
   held_count(readings) > held_before
+}
+
+// Holds back the side of the largest jump that the rest miss most plainly, and returns the fit that
+// they settle on. If that's no better, it changes nothing and returns none.
+fn set_suspect_aside(edit readings: List<Reading>, others: Others, options: Options) -> Others?
+    fails Problem {
+  proved require options.min_inputs >= 1
+  claim have_same_positions(readings, old readings)
+
+  var trials = List<(F64, Set<Size>, Others)>()
+  for xs in jumps.suspects(others.inputs) {
+    own = readings.filter(reading => not reading.is_held and xs.has(reading.point.x))
+    suspect = positions_of(own)
+    refit = fit_of_others(with_held(readings, suspect, true), options) catch _ { continue }
+    surprise = own.map(reading => refit.surprise(reading.point)).max() else continue
+    if surprise > sure_surprise { trials.push((surprise, suspect, refit)) }
+  }
+
+  (_, suspect, refit) = try trials.max_by(((surprise, _, _)) => surprise)
+  var trial = with_held(readings, suspect, true)
+  settled = settle(edit trial, refit, options)
+  if not is_better(settled, others) { return none }
+  readings = trial
+  settled
+}
+
+// Whether the fit without a suspect beats the one with it. The rest would miss the last point after
+// a real bend too, but that point adds little error. So it takes more than a lower noise.
+fn is_better(cleared: Others, before: Others) -> Bool {
+  keeps_as_many = cleared.inputs.point_count >= before.inputs.point_count
+  cleared.given_noise() < before.given_noise()
+    and (keeps_as_many or cleared.error_added_in(before) > sure_surprise.powi(2))
 }
 
 // Brings back points that agree with the others. Returns false if none does.

@@ -1,0 +1,37 @@
+// Finds where the readings jump, as they do around dropouts. It needs no fit, so it sees those that
+// a fit has bent to follow.
+
+import ../bends { Range }
+import ./inputs { Inputs }
+
+// The xs of the inputs just before and after the largest jump, if that stands out.
+pub fn suspects(inputs: Inputs) -> List<Range> {
+  count = inputs.count()
+  inner = List.filled_by(count - 1, i => jump_before(inputs, i + 1))
+  split = 1 + (inner.find_max_by(jump => jump) else return [])
+  largest = inner[split - 1]
+  if not (largest > chance_limit(count) * inner.sorted()[inner.size / 2]) { return [] }
+
+  [given_range(inputs, split - 1, split), given_range(inputs, split, split + 1)]
+}
+
+// How far an input's mean is from that of the one before, allowing for their weights.
+fn jump_before(inputs: Inputs, index: Int) -> F64 {
+  proved require 1 <= index < inputs.xs.size
+
+  (before, after) = (inputs.at(index - 1), inputs.at(index))
+  (after.mean_y - before.mean_y).abs() / (1.0 / before.weight + 1.0 / after.weight).sqrt()
+}
+
+// How many times the median jump the largest has to be. Bare noise reaches about two thirds of it.
+fn chance_limit(input_count: Size) -> F64 { 2.0 * (2.0 * F64(input_count).ln()).sqrt() }
+
+// The inputs from..to, in the caller's units.
+fn given_range(inputs: Inputs, from: Int, to: Int) -> Range {
+  proved require 0 <= from < to <= inputs.xs.size
+
+  Range {
+    low: inputs.x_scale.restore(inputs.xs[from]),
+    high: inputs.x_scale.restore(inputs.xs[to - 1]),
+  }
+}
