@@ -191,3 +191,31 @@ test "a dropout at the last x doesn't get a bend of its own" {
   found = fit(points, Options { flat_first: true, max_strays: 3 })
   expect positions(found) == [15] and found.bends.size == 1 and not found.keeps_strays
 }
+
+test "good readings in two pairs stay, with or without a dropout elsewhere" {
+  xs = [1.9, 2.8, 6.1, 6.5, 10.1, 11.4, 14.0, 16.5, 17.4, 20.7, 21.8, 24.7]
+  ys = [119, 126, 160, 165, 170, 169, 169, 171, 171, 172, 169, 170]
+  var points = List.filled_by(12, i => Point { x: xs[i], y: F64(ys[i]) })
+  options = Options { flat_last: true, max_strays: 3 }
+  clean = fit(points, options)
+  check_plain(clean, [], 7.07)
+  expect clean.segments[0].slope.is_near(10.08, 0.01) and clean.noise.is_near(1.13, 0.01)
+
+  points[8].y = 0.0
+  found = fit(points, options)
+  check_plain(found, [8], 7.05)
+  expect found.noise.is_near(1.15, 0.01)
+}
+
+test "exact points that are given twice stay" {
+  xs = [2.0, 3.8, 8.1, 9.6, 15.3, 18.1, 21.0, 22.1]
+  points = xs.map(x => Point { x, y: 100.0 + 6.0 * max(0.0, 14.0 - x) })
+  check_plain(fit(points + points, Options { flat_last: true, max_strays: 4 }), [], 14.0)
+}
+
+test "exact points stay beside a -9999" {
+  xs = [0.1, 4.0, 4.6, 8.3, 9.9, 11.1, 13.8, 15.2, 16.7, 18.9, 21.5]
+  points = xs.map(x => Point { x, y: (40.0 + 6.0 * max(0.0, 11.0 - x)).round_to(1) })
+  options = Options { flat_last: true, max_strays: 3 }
+  check_plain(fit(points + [Point { x: 24.7, y: -9999.0 }], options), [11], 11.0)
+}
