@@ -111,12 +111,49 @@ fn dropout_at_an_end(edit rng: random.Rng) -> Trial {
   trial
 }
 
+// The owner's clean readings, whose rise rests on two pairs.
+fn two_pairs(edit rng: random.Rng) -> Trial {
+  xs = [1.0, 2.0, 6.0, 7.0] + List.filled_by(8, i => F64(10 + 2 * i))
+  points = along(xs, 1.0, edit rng, x => 100.0 + 10.0 * min(x, 7.5))
+  Trial { points, options: Options { flat_last: true, max_strays: 3 } }
+}
+
+// A segment at either end whose four readings are bunched. Half have a dropout elsewhere.
+fn bunched_segment(edit rng: random.Rng) -> Trial {
+  var tail = List<F64>(), x = 0.0
+  for usual_gap in [0.7, 0.7, 4.0, 0.7] {
+    x += usual_gap * (0.5 + rng.float())
+    tail.push(x)
+  }
+
+  slope = [-10.0, 10.0, 30.0][rng.below(3)]
+  var trial = with_tail(tail, slope, edit rng)
+  if rng.chance(0.5) { trial.spoil(1 + rng.below(7), 0.0) }
+  trial
+}
+
+// Exact points at uneven xs, with three or more on each side of the bend. Half are given twice.
+fn exact_points(edit rng: random.Rng) -> Trial {
+  count = 7 + rng.below(6)
+  xs = List.filled_by(count, _ => 25.0 * rng.float()).sorted()
+  split = 3 + rng.below(count - 5)
+  bend = xs[split - 1] + rng.float() * (xs[split] - xs[split - 1])
+  points = xs.map(x => Point { x, y: 100.0 + 6.0 * max(0.0, bend - x) })
+  Trial {
+    points: points.repeat(1 + rng.below(2)),
+    options: Options { flat_last: true, max_strays: 4 },
+  }
+}
+
 fn main() {
   verdicts = [
     check("a 0 and a -9999 go from any two positions", 1.0, placed_pairs()),
     check("a wild reading hides no dropouts", 0.98, drawn(500, unequal_strays)),
     check("just the last dose goes", 0.9, drawn(500, doses)),
     check("just a dropout at an end goes", 0.97, drawn(500, dropout_at_an_end)),
+    check("two pairs stay", 0.9, drawn(500, two_pairs)),
+    check("a bunched segment stays", 0.95, drawn(500, bunched_segment)),
+    check("exact points stay", 0.99, drawn(2000, exact_points)),
   ]
 
   if verdicts.has(false) { panic("a share is too low") }
