@@ -72,6 +72,8 @@ pub fn Others.error_added_in(self, fuller: Others) -> F64 {
   variance_ratio * F64(fuller.degrees_of_freedom) - F64(@degrees_of_freedom)
 }
 
+pub fn Others.bend_count(self) -> Size { @knots.size }
+
 // A point in the fit's own units.
 pub fn Others.scaled(self, point: Point) -> Point {
   Point {

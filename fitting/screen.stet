@@ -24,6 +24,12 @@ const retrial_miss = 2.0
 // them without end.
 const most_suspects = 4
 
+// How many groups of held points get a fit of their own.
+const most_groups = 3
+
+// A group may add this many times the variance for each of its points. Good points add about one.
+const group_allowance = 2.0
+
 type Reading { position: Size, point: Point, is_held: Bool = false }
   where point.weight > 0.0 and point.x.is_finite() and point.y.is_finite()
 
@@ -75,6 +81,8 @@ pub fn strays(points: [Point], options: Options) -> List<Size> fails Problem {
   for _ in 0..most_suspects {
     others = set_suspect_aside(edit readings, others, options) else break
   }
+
+  others = bring_back_groups(edit readings, others, options)
 
   prove every reading in readings {
     reading.position < points.size and points[reading.position].weight > 0.0
@@ -210,6 +218,50 @@ fn bring_back_runs(edit readings: [Reading], others: Others) -> Bool {
   }
 
   found_any
+}
+
+// Without a group of good points, their segment may be short of inputs. Its bend is then pushed
+// aside, and the fit misses each of them. So a group comes back if the same number of bends can
+// move to take it in. It returns the last fit.
+fn bring_back_groups(edit readings: List<Reading>, take start: Others, options: Options) -> Others
+    fails Problem {
+  proved require options.min_inputs >= 1
+  claim have_same_positions(readings, old readings)
+
+  var others = start
+  for group in likeliest_groups(readings, others) {
+    size = readings.count(reading => reading.is_held and group.has(reading.position))
+    if size == 0 { continue }
+
+    trial = with_held(readings, group, false)
+    refit = fit_of_others(trial, Options { ..options, max_bends: others.bend_count() }) catch _ {
+      continue
+    }
+
+    if others.error_added_in(refit) <= group_allowance * F64(size) {
+      readings = trial
+      others = settle(edit readings, refit, options)
+    }
+  }
+
+  others
+}
+
+// The positions of held points that are next to each other, with the least surprising group first.
+// Each is followed by itself without its worst point, which may be a stray among good ones.
+fn likeliest_groups(readings: [Reading], others: Others) -> List<Set<Size>> {
+  var groups = readings.chunks_by(reading => reading.is_held)
+  groups.retain(group => group.any(reading => reading.is_held))
+  groups.sort_by(group => group.map(reading => others.surprise(reading.point)).min() else 0.0)
+
+  var found = List<Set<Size>>()
+  for group in groups.first_items(most_groups) {
+    worst = group.max_by(reading => others.miss(reading.point)) else never
+    found.push(positions_of(group))
+    found.push(positions_of(group.filter(reading => reading.point != worst.point)))
+  }
+
+  found
 }
 
 // The surprise that a point has to pass to be a stray. It's higher when many are held back, since

@@ -46,3 +46,11 @@ test "a stray is found among more bends than two thirds of the points could foll
   points[at].y += 2.0
   expect strays(points, Options {}) == [at]
 }
+
+test "a stray among a segment's two pairs goes alone" {
+  xs = [1.0, 2.0, 6.0, 7.0, 10.0, 12.0, 14.0, 16.0, 18.0, 20.0, 22.0, 24.0]
+  var points = xs.map(x => Point { x, y: 100.0 + 10.0 * min(x, 7.5) })
+  at = each(0..4)
+  points[at].y = 0.0
+  expect strays(points, Options { flat_last: true }) == [at]
+}
