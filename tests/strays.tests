@@ -219,3 +219,28 @@ test "exact points stay beside a -9999" {
   options = Options { flat_last: true, max_strays: 3 }
   check_plain(fit(points + [Point { x: 24.7, y: -9999.0 }], options), [11], 11.0)
 }
+
+fn with_dropouts(take points: List<Point>, first: Size, count: Size) -> List<Point> {
+  for edit point in points[first..first + count] { point.y = 0.0 }
+  points
+}
+
+test "five dropouts in a row go, though bends could follow them" {
+  (first, bend) = each((5, 14.23), (6, 14.20), (7, 13.86), (8, 14.27), (9, 14.30))
+  found = fit(with_dropouts(heating(24), first, 5), Options { flat_last: true, max_strays: 6 })
+  check_plain(found, List.filled_by(5, i => first + i), bend)
+  if first == 7 {
+    expect found.segments[0].slope.is_near(-6.09, 0.01) and found.noise.is_near(2.12, 0.01)
+  }
+}
+
+test "five dropouts go from longer readings too, but six are a real level" {
+  options = Options { flat_last: true, max_strays: 10 }
+  check_plain(fit(with_dropouts(heating(40), 20, 5), options), [20, 21, 22, 23, 24], 14.06)
+  check_strays(fit(with_dropouts(heating(40), 20, 6), options), [])
+}
+
+test "a noisy run at the end goes whole" {
+  found = fit(wobbly(40, x => if x < 35.0 { 100.0 } else { 60.0 }), Options { max_strays: 10 })
+  expect positions(found) == [35, 36, 37, 38, 39] and found.bends == []
+}
