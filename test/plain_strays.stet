@@ -145,6 +145,19 @@ fn exact_points(edit rng: random.Rng) -> Trial {
   }
 }
 
+// The longest run that isn't a real level, anywhere among readings that have just room to lose it.
+fn run_of_dropouts(edit rng: random.Rng) -> Trial {
+  min_inputs = 2 + rng.below(3)
+  length = 2 * min_inputs - 1
+  count = 4 * length + 4 + rng.below(4)
+  var trial = heating_readings(count, edit rng)
+  trial.options.min_inputs = min_inputs
+  first = rng.below(count - length + 1)
+  y = if rng.chance(0.8) { 0.0 } else { -9999.0 }
+  for i in first..first + length { trial.spoil(i, y) }
+  trial
+}
+
 fn main() {
   verdicts = [
     check("a 0 and a -9999 go from any two positions", 1.0, placed_pairs()),
@@ -154,6 +167,7 @@ fn main() {
     check("two pairs stay", 0.9, drawn(500, two_pairs)),
     check("a bunched segment stays", 0.95, drawn(500, bunched_segment)),
     check("exact points stay", 0.99, drawn(2000, exact_points)),
+    check("just a run of dropouts goes", 0.95, drawn(300, run_of_dropouts)),
   ]
 
   if verdicts.has(false) { panic("a share is too low") }
