@@ -4,15 +4,31 @@
 import ../bends { Range }
 import ./inputs { Inputs }
 
-// The xs of the inputs just before and after the largest jump, if that stands out.
-pub fn suspects(inputs: Inputs) -> List<Range> {
+// A run is closed by a jump that's at least this share of the largest.
+const closing_share = 0.25
+
+// The xs of the runs just before and after the largest jump, if that stands out. A run is shorter
+// than a real level, and is closed by another jump or by an end of the data.
+pub fn suspects(inputs: Inputs, min_inputs: Size) -> List<Range> {
+  proved require min_inputs >= 1
+
   count = inputs.count()
   inner = List.filled_by(count - 1, i => jump_before(inputs, i + 1))
   split = 1 + (inner.find_max_by(jump => jump) else return [])
   largest = inner[split - 1]
   if not (largest > chance_limit(count) * inner.sorted()[inner.size / 2]) { return [] }
 
-  [given_range(inputs, split - 1, split), given_range(inputs, split, split + 1)]
+  closing = closing_share * largest
+  jumps = [closing] + inner + [closing]
+  longest = 2 * min_inputs - 1
+  (first, last) = (max(split - longest, 0), min(split + longest, count))
+  from = first + (jumps[first..split].find_max_by(jump => jump) else never)
+  to = split + 1 + (jumps[split + 1..last + 1].find_max_by(jump => jump) else never)
+
+  var runs = List<Range>()
+  if jumps[from] >= closing { runs.push(given_range(inputs, from, split)) }
+  if jumps[to] >= closing { runs.push(given_range(inputs, split, to)) }
+  runs
 }
 
 // How far an input's mean is from that of the one before, allowing for their weights.

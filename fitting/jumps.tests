@@ -2,7 +2,7 @@ import ../bends { Point }
 import ../tests/samples
 
 fn spans(points: List<Point>) -> List<(F64, F64)> {
-  suspects(Inputs.new(points)).map(xs => (xs.low, xs.high))
+  suspects(Inputs.new(points), 3).map(xs => (xs.low, xs.high))
 }
 
 test "noise, a steady slope and a lone input have no jump that stands out" {
@@ -10,9 +10,25 @@ test "noise, a steady slope and a lone input have no jump that stands out" {
   expect spans(samples.along(each(1, 2, 30, 3000), 1.0, 1, x => slope * x)) == []
 }
 
-test "the inputs on both sides of the largest jump are suspects" {
-  expect spans(samples.along(20, 1.0, 1, x => if x == 19.0 { 0.0 } else { 100.0 }))
-    == [(18.0, 18.0), (19.0, 19.0)]
+// Level readings at x = 0 to 29, which read 0 from `first` to `last`.
+fn outage(first: F64, last: F64) -> List<Point> {
+  samples.along(30, 1.0, 1, x => if first <= x <= last { 0.0 } else { 100.0 })
+}
+
+test "a run between two jumps, or between a jump and an end, is a suspect" {
+  (first, last) = each((10.0, 10.0), (10.0, 14.0), (0.0, 4.0), (29.0, 29.0))
+  expect spans(outage(first, last)) == [(first, last)]
+}
+
+test "a real level is no suspect" {
+  (first, last) = each((10.0, 15.0), (0.0, 5.0), (24.0, 29.0))
+  expect spans(outage(first, last)) == []
+}
+
+test "the runs on both sides of the largest jump are suspects" {
+  var points = outage(2.0, 4.0)
+  for i in [0, 1] { points[i].y = 150.0 }
+  expect spans(points) == [(0.0, 1.0), (2.0, 4.0)]
 }
 
 test "a light point has to jump further" {

@@ -21,7 +21,7 @@ pub type Others {
   pub readonly noise: F64,
   pub readonly degrees_of_freedom: Size,
 }
-  claim @pieces.size == @knots.size + 1 and @degrees_of_freedom >= 1
+  claim @pieces.size == @knots.size + 1 and @degrees_of_freedom >= 1 and @min_inputs >= 1
   claim every knot in @knots { knot.is_in_gap(@inputs.xs) }
   claim every piece in @pieces { 0 <= piece.from <= piece.to <= @inputs.xs.size }
 

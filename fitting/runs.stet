@@ -122,11 +122,15 @@ fn Runs.line_of_run(self, own: Input, left: Side, right: Side, size: Int, width:
 fn jumps_back(inputs: [Input], end: Int, direction: Int, line: Line, miss: F64) -> Bool {
   proved require 0 <= end < inputs.size and (direction == 1 or direction == -1)
 
+  var longer = line
   for step in 1..inputs.size {
     input = inputs.get(end + direction * step) else break
-    height = line.height_at(input.point.x)
+    height = longer.height_at(input.point.x)
     if not input.is_off { return (height - input.height) / miss > close_share }
     if (height - input.point.y).abs() > close_share * miss.abs() { break }
+
+    // A few noisy points give a poor slope, which would soon lead away from the rest of the run.
+    longer = longer.merged(Line.of_point(input.point.x, input.point.y, input.point.weight))
   }
 
   false
