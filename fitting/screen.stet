@@ -20,6 +20,11 @@ const sure_surprise = 6.0
 // A point that was kept is tried again if it misses by this many times its noise.
 const retrial_miss = 2.0
 
+// Runs are a last resort for this many fits, and then come back with the rest. Each fit only
+// reaches a few points further along a curve, so waiting on those would take a fit for every few
+// points.
+const patient_rounds = 3
+
 // How many suspects may be held back in turn. Each costs a few fits, and a steep curve would supply
 // them without end.
 const most_suspects = 4
@@ -113,8 +118,9 @@ fn settle(edit readings: [Reading], take start: Others, options: Options) -> Oth
   claim have_same_positions(readings, old readings)
 
   var others = start
-  for _ in 0..readings.size {
+  for round in 0..readings.size {
     if not bring_back(edit readings, others) { break }
+    if round >= patient_rounds { _ = bring_back_runs(edit readings, others) }
     others = fit_of_others(readings, options)
   }
 

@@ -3,6 +3,7 @@
 import ./model { Chain, Model }
 import ./pattern
 import ./refine { polish, refine }
+import ./scan
 import ./search
 
 // Whether chain i has i knots, which the model allows.
@@ -31,8 +32,13 @@ pub fn contenders(model: Model, penalty: F64, max_knots: Int?, lookahead: Int) -
     is_promising = fewer.error > model.inputs.error_floor and count - leader.knots.size <= lookahead
     if not (is_promising or pattern.is_left_by(model, leader)) { break }
 
-    chains.push(search.with_one_more(model, fewer))
-    improve_shorter(model, edit chains)
+    if count > (model.most_searched else count)
+        and scan.add_knot(model, fewer.knots) is some(grown) {
+      chains.push(polish(model, grown))
+    } else {
+      chains.push(search.with_one_more(model, fewer))
+      improve_shorter(model, edit chains)
+    }
   }
 
   chains
