@@ -45,7 +45,12 @@ fn check_rates() {
     check_share("{count} clean readings lose none", years.map(year => year.1), 0.95, 1.0)
   }
 
-  check_share("just 1 bad in 12 goes", spoiled_years(2000, 12, 1).map(year => year.1), 0.85, 1.0)
+  // README.md's rates for short years, less two in a hundred.
+  for (count, bad_count, low) in [(8, 1, 0.88), (12, 1, 0.975), (12, 2, 0.94), (12, 3, 0.86)] {
+    years = spoiled_years(2000, count, bad_count)
+    check_share("just {bad_count} bad in {count} go", years.map(year => year.1), low, 1.0)
+  }
+
   for bad_count in [4, 15] {
     years = spoiled_years(40, 365, bad_count)
     check_share("just {bad_count} bad in 365 go", years.map(year => year.1), 0.9, 1.0)
@@ -63,11 +68,11 @@ fn check_rates() {
 
 // README.md's advice for use that's 0 all summer, which is to look for strays among the other
 // bills.
-fn check_idle_summers() {
+fn check_idle_summers(noise: F64, least_found: F64) {
   var losses = List<Bool>(), finds = List<Bool>()
   for seed in 0..500 {
     var rng = random.new(seed)
-    points = year(12, 3.0, 0.0, edit rng).map(point => {
+    points = year(12, noise, 0.0, edit rng).map(point => {
       Point { ..point, y: if point.x < 14.0 { max(0.0, point.y - 100.0) } else { 0.0 } }
     })
 
@@ -80,8 +85,13 @@ fn check_idle_summers() {
     )
   }
 
-  check_share("12 clean bills lose one, without their summer's zeros", losses, 0.0, 0.03)
-  check_share("  and just a doubled bill goes", finds, 0.95, 1.0)
+  check_share(
+    "12 clean bills with noise of {noise} lose one, without their zeros",
+    losses,
+    0.0,
+    0.03,
+  )
+  check_share("  and just a doubled bill goes", finds, least_found, 1.0)
 }
 
 fn check_time() {
@@ -101,5 +111,6 @@ fn check_time() {
 fn main() {
   check_time()
   check_rates()
-  check_idle_summers()
+  check_idle_summers(3.0, 0.95)
+  check_idle_summers(6.0, 0.68)
 }
