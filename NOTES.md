@@ -1,7 +1,7 @@
 # Notes
 
 ## Open questions
-- **What if no fit on the multiples can be held in floats, though the fit without a step can?** A step shouldn't change what's refused, so a fit that's too extreme gives way to one with fewer bends, and its score isn't listed. But if even the straight line overflows, rules 7 and 14 leave nothing to return, and we refuse it as `too_extreme`.
+None.
 
 ## Rules that must always hold
 1. Neighboring segments always meet.
@@ -42,8 +42,9 @@
 - A stray whose miss is too large for a float stays, and the fit is marked. If the search for strays can't fit the others at all, none go, and there's no mark.
 - The weights are taken to describe the noise, and a point isn't judged by its neighbors' scatter, which would let a burst of garbage hide itself. So where half of the points lie exactly on a line, many good points among the rest can be set aside.
 - A run that jumps away from the fit, as dropouts in a row do, is set aside if it has fewer than twice `min_inputs` inputs. A longer one is a real level, and stays with no mark.
-- A step that's 0, negative or not finite is a bad option. Any other doesn't change what's refused, but for the open question above.
+- A step that's 0, negative or not finite is a bad option. Any other doesn't change what's refused, unless even the straight line is `too_extreme`. Short of that, a fit on the multiples that's too extreme gives way to one with fewer bends, and its score isn't listed.
 - With a step, the bends are at the multiples that fit best, counted from x = 0, and cost as many degrees of freedom as without. With several bends, the search is local.
 - With a step, every number of bends is tried up to the number without one, whatever the `lookahead`, so long as the multiples leave each segment its inputs.
 - Ranges aren't rounded to the step, and the error that's plausible is worked out from the returned fit. So a coarse step makes them hold the truth more often than rule 6 asks. With as many bends, each takes in at least what it does without a step.
-- The search for strays ignores the step. Their misses, and rule 12, go by the returned lines, so a coarse step can make a stray stay.
+- The search for strays ignores the step. Their misses, and rule 12, go by the returned lines, so a coarse step can make a stray stay, and the fit may then have more bends than with no step.
+- A fit on the multiples is marked if it leaves a pattern, even where only the step causes that.

@@ -119,42 +119,53 @@ Those that stayed still pull on its bends, ranges and noise, so don't rely on th
 **A stray misses the fit of the others by more than chance allows, and doesn't line up with its neighbors.**
 - **The miss** is counted in standard errors, which allow for the point's weight and for the doubt about the line there. So a distant or heavy point that agrees is safe. The limit is Student's t for a chance of 1 in `100 × points × points held back`. For one stray, that's about 5.2 among 12 points, and 4.3 among 365. A miss that counts as rounding is none.
 - **The others.** We first hold back the third of the points that the fit supports least, which includes any that a bend reaches out to. Each comes back once it's within the limit, and the fit is redone, until no more do. Then those that miss by over twice their noise are held back for a second trial.
+- **Jumps.** A fit can bend to follow a dropout, and then hardly misses it. So if the largest jump between neighboring inputs stands out, the short run on either side of it is held back for a trial too. It stays out if the rest miss it by over 6 standard errors and fit far better without it. That's done up to four times.
+- **Groups.** Last, held points that are next to each other come back if the fit can take them in with no more bends, and hardly more noise. The three likeliest groups are tried, with and without their worst point.
 - **Lining up** means being one of `min_inputs` neighboring inputs that are straight, to within the noise or a twentieth of their rise. Either all of them are off the fit, or they're spread out and the others lead to the point. One wild input among them is skipped. A run that jumps away from the fit, as dropouts in a row do, has to be twice as long.
 
 These rates are for drawn years with one bend and a flat end, where a bad reading is 0 or double, and so is off by 16 or more times the noise.
 
 | Readings | Clean years that lose a point | Years where just the bad readings go |
 |-|-|-|
-| 8 | 0.3% | 86% with one bad |
-| 12 | 1.1% | 99.6% with one, 95% with two, 88% with three |
-| 36 | 1.2% | 99% with one to three |
-| 365 | 0.2% | over 99% with 4 or 15, and about 80% with 80 |
+| 8 | 0.6% | 90% with one bad |
+| 12 | 1.3% | 99.5% with one, 96% with two, 88% with three |
+| 36 | 1.3% | 99% with one to three |
+| 365 | under 1% | over 99% with 4 or 15, and about 80% with 80 |
 
-With 4 or 15 bad in 365, the fit had one bend, whose range held the truth, in 96% of years.
+With 4 or 15 bad in 365, the fit had one bend, whose range held the truth, in about 95% of years. Just the bad readings also went in 98% or more of trials with dropouts beside a -9999, a dropout at the end of a rise, or five dropouts in a row among 24 readings.
 
 **It can miss strays,** and then there's no mark.
-- Six points or fewer seldom show one. Among twelve, a miss of 7 times the noise was found in 72% of years, and an x that read -99 in 84%.
-- Strays that line up stay. So do six dropouts at neighboring inputs, unless you raise `min_inputs`. Of 10,000 dropouts scattered over 100,000 points, 9 stayed.
+- Six points or fewer seldom show one. Among twelve, a miss of 7 times the noise was found in about 70% of years, and an x that read -99 in 86%.
+- Strays that line up stay.
+- A long outage stays, and good readings beside it may go. That's six dropouts at neighboring inputs or more, unless you raise `min_inputs`.
+- A dropout just before a steep rise may stay, since it's near the rising line carried backward.
+- With only just enough distinct xs for a bend, a bad reading can stay and hide the bend, even beside a good one at the same x. With two readings at each of six xs, that was 5% of trials.
 - With a bend every four or five points, a miss of 20 times the noise was found in about 60% to 80% of trials, and two such misses in under half.
 - If more than a third of the points are bad, they may hide each other.
 
 **It can take good points,** mostly where lines with even noise don't describe them.
-- Twelve clean readings with two close bends lost a point in 3% of years with noise of 3, and 10% with noise of 1. A bend with just three inputs after it lost one in up to 3% of trials, and exact points with short segments in 1 of 6,000.
+- Twelve clean readings with two close bends lost a point in 2% of years with noise of 3, and 9% with noise of 1. A bend with just three inputs after it, or with four in two pairs, lost one in up to 3% of trials.
+- Seven to twelve exact points at uneven xs, given once or twice, lost a point or were marked as keeping strays in about 1 of 500 trials, even where the returned lines pass through them all.
 - The tip of a rounded peak that's only a few inputs wide usually goes, if the noise is low.
 - The weights have to describe the noise. If half of the points lie exactly on a line, as use that's 0 all summer does, the noise seems tiny, and many of the rest may go. Twelve such clean bills lost a point in 40% of years, however much the zeros weighed. Readings that are rounded to twice their noise lost points in over a third of trials, for the same reason.
 
 For such data, allow no strays. Or, if you can tell which points are exact, fit twice:
-1. Look for strays with the exact points at a weight of 0, and without the flat end that they made. Those clean bills then lost a point in 1% of years, and a doubled winter bill was the only stray in 99%.
+1. Look for strays with the exact points at a weight of 0, and without the flat end that they made. Those clean bills then lost a point in 1% of years, and a doubled winter bill was the only stray in 98% to 99% with noise of 3. With noise of 6, that was only about 72% to 77%.
 2. Fit all the points with no strays allowed, and a weight of 0 for just the strays that you found.
 
 ### What it costs
-The search for bends is run eight or so times, the first on all the points, strays included. So allowing strays takes about seven times as long on clean data: 0.15 s for 365 points, 2.5 s for 100,000 and 25 s for a million. A year of hourly readings with 100 dropouts takes 0.2 s. Data that's slow anyway, as a random walk is, takes about three times as long, and 100,000 points with very wild noise took 42 s. How many strays you allow hardly matters.
+A call fits all the points, searches for strays by some 8 to 25 rougher fits, and then fits the rest. How many strays you allow hardly matters.
+- **With a bend or two,** that takes about seven times as long as with no strays allowed: 0.2 s for 365 points, 2.5 s for 100,000 and 20 s for a million. A year of hourly readings with 100 dropouts takes 0.2 s.
+- **Readings on two levels take up to twenty times as long.** A year of hours with lower weekends takes 1.2 s, against 0.07 s.
+- **On a curve or a random walk,** the search adds a second or so for 1,000 points, and 3 s for 8,760. But the rest may need far more bends than all the points did, and their fit is then most of the time. 1,000 counts by rank take 4 s, against 0.3 s with no strays allowed, and 8,760 such points take 25 s, against 2 s.
+- **Very wild noise** takes about three times as long, which is 40 s for 100,000 points.
 
 ## How it works, and how far to trust it
 - **The search.** The fit is weighted least squares. A single bend is the best there is, on or between the points. Several are placed by a coarse scan and then refined, which isn't exhaustive: it matched a full search on over 99% of small random samples.
 - **The score** for n points is `n ln(variance / variance with no bends) + penalty × bends × ln(n)`, where a variance is the weighted squared error per degree of freedom. A noisy straight line got a false bend in about 8% of trials with 12 points, 4% with 30, and under 1% with 100.
+- **Rounding** adds no bend, except that exact points on xs as large as timestamps can get an extra one if their weights are 100 or more times apart.
 - **A pattern** is judged by one rule. At each distinct x, take the weighted mean of the residuals, times the root of the weight there. Multiply each of those misses by the next. The fit leaves a pattern if the sum of the products is over `3 - 3 / sqrt(number of distinct xs)` times the root of their sum of squares. Residuals that count as rounding are no pattern.
-- **The limits of that rule.** Independent noise around a line or one clear bend was marked in under 0.2% of trials with 12, 36 and 365 points, including shared xs and unequal weights. But an unmarked fit may still be poor. The rule seldom sees anything in a dozen distinct xs, and doesn't see a shape that repeats every four points or fewer, or that only a few points miss. One wild point can hide a pattern. Of drawn seasonal shapes of 24 to 60 points that needed a longer search, it missed about 1%. A higher `lookahead` finds those. In very long data, even a slight curve or drift is a pattern.
+- **The limits of that rule.** Independent noise around a line or one clear bend was marked in under 0.2% of trials with 12, 36 and 365 points, including shared xs and unequal weights. But an unmarked fit may still be poor. The rule seldom sees anything in a dozen distinct xs, and doesn't see a shape that repeats every four points or fewer, or that only a few points miss. One wild point can hide a pattern. With too few distinct inputs for a bend, a plain misfit has no mark, however closely the readings at each x agree. Of drawn seasonal shapes of 24 to 60 points that needed a longer search, it missed about 1%. A higher `lookahead` finds those. In very long data, even a slight curve or drift is a pattern.
 - **A range** spans the values that, with all else refitted, an F test against the returned fit can't reject. The refits have as many bends and the same flat limits, but `min_inputs` doesn't bind them. For a bend's range, their bends need only be in order and within the data. For a slope's, each segment has to cover two distinct xs, which keeps the range finite. So a true slope that rests on fewer than two inputs may lie outside its range.
 - **With several bends, that refitting is a local search too.** On twelve points, some range fell short of a full search's in under 1% of years of bills with two bends. For ragged samples it was about 2% with two bends, and 8% with three. In longer data, a range left out a distant plausible fit in about 2% of samples with two faint bends in 120 points, and 3% to 7% with three or four bends and a stray point. That rose to 15% for two bends that a `penalty` of 0 put in bare noise. Such a miss can leave a bend unmarked, and can depend on the units. Mirroring x changed a bend's mark in 1% to 3% of drawn bills that got three or four bends, and in 2 of 39,000 with fewer.
 - **How often ranges hold the truth.** In trials, 95% ranges did about 95% of the time for one clear bend, and about 91% for a faint one or for two. On twelve monthly bills with two bends 3 to 8 degrees apart, they held each true bend, and the flat middle's slope, about 97% of the time with noise of 1, and 92% with noise of 3. Those bills rose from 100 by 6 or 8 a degree, and only the years that got two bends are counted, which were 83% and 65% of 2,000. Ranges take the number of bends as known and the noise as independent. Readings that drift together will give too many bends, and ranges that are too narrow.
@@ -169,7 +180,7 @@ The search for bends is run eight or so times, the first on all the points, stra
 
 **Proved,** of every fit that's returned:
 - Apart from `strays` and `keeps_strays`, it's exactly the fit that you'd get by giving its strays a weight of 0 and allowing none. So from here on, the data is the points that were kept, except where strays are named.
-- There are no more strays than `max_strays`, or than a quarter of the points of positive weight. Each has a positive weight, and its miss is its y less the prediction. With `max_strays` at 0, `keeps_strays` is false. That the right points go, in the right order, and that the right fits are marked, is only tested. So an unmarked fit may still hold a wild point, and a good point may be listed as a stray. [REVIEWS.md](REVIEWS.md) has cases of both.
+- There are no more strays than `max_strays`, or than a quarter of the points of positive weight. Each has a positive weight, and its miss is its y less the prediction. With `max_strays` at 0, `keeps_strays` is false. That the right points go, in the right order, and that the right fits are marked, is only tested. So an unmarked fit may still hold a wild point, and a good point may be listed as a stray. [The rule](#the-rule) lists the known ways.
 - The segments run from the smallest x of positive weight to the largest. Neighbors share their end exactly, the bend is there, and `predict` passes through each end. It only gives a NaN for a NaN.
 - Each segment has at least `min_inputs` distinct xs of its own. One that's right at a bend counts for only one side.
 - A segment that was asked to be flat has ends of one height, a slope of 0 and a slope's range of just 0.
@@ -190,4 +201,4 @@ The search for bends is run eight or so times, the first on all the points, stra
 - Drawn weights are multiplied by drawn numbers, and only the noise may change. That rests on rounding their ratios, and NOTES.md has the rare tie that's exempt.
 - test/statistics.stet counts false bends, and how often ranges hold the truth. test/patterns.stet counts false patterns.
 - Fits with a step are compared with the plain regression, and their bends with a full search of the multiples. test/steps.stet times them, and counts how often ranges hold the truth.
-- Drawn points with strays are shuffled and have their weights scaled, and the same points have to go. test/strays.stet counts how often just the bad readings do.
+- Drawn points with strays are shuffled and have their weights scaled, and the same points have to go. test/strays.stet counts how often just the bad readings do, in drawn years. test/plain_strays.stet does that for dropouts that a bend could follow, and for short segments that should stay. test/stray_times.stet and slow/steep_curves.stet time the search.
