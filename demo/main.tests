@@ -14,8 +14,8 @@ test "the heating bills have the ranges that the owner expects" {
   expect bend.x.is_near(14.575, 0.01) and not bend.is_poorly_located
   expect bend.x_range.low.is_near(13.595, 0.01) and bend.x_range.high.is_near(15.832, 0.01)
 
-  heating = fit.segments[0]
-  expect heating.slope.is_near(-6.141, 0.01)
-  expect heating.slope_range.low.is_near(-6.68, 0.01)
-  expect heating.slope_range.high.is_near(-5.602, 0.01)
+  falling = fit.segments[0]
+  expect falling.slope.is_near(-6.141, 0.01)
+  expect falling.slope_range.low.is_near(-6.68, 0.01)
+  expect falling.slope_range.high.is_near(-5.602, 0.01)
 }

@@ -2,6 +2,7 @@
 // gate doesn't run this. Build it with `stet build slow/steep_curves.stet -o tmp/steep_curves`.
 
 import bends { Options, Point }
+import ../tests/owner { wobble }
 
 fn check_time(what: Str, points: [Point], limit: Duration) {
   start = Clock.monotonic()
@@ -15,10 +16,6 @@ fn main() {
   counts = List.filled_by(1000, i => Point { x: F64(i + 1), y: (1e6 / F64(i + 1)).round() })
   check_time("1,000 counts by rank", counts, 10s)
 
-  hours = List.filled_by(8760, i => {
-    wobble = [2.0, -1.0, -3.0, 1.0, 3.0, -2.0, 0.0][i % 7]
-    Point { x: F64(i), y: 1e4 / F64(i + 1) + wobble / 100.0 }
-  })
-
+  hours = List.filled_by(8760, i => Point { x: F64(i), y: 1e4 / F64(i + 1) + wobble(i) / 100.0 })
   check_time("8,760 hours of decay", hours, 60s)
 }

@@ -2,6 +2,7 @@
 
 import bends { Options, Point }
 import random
+import ../tests/owner { heating }
 
 data Trial { points: List<Point>, options: Options, bad: List<Int> = [] }
 
@@ -29,8 +30,6 @@ fn drawn(count: Size, draw: fn(edit random.Rng) -> Trial) -> List<Trial> {
   })
 }
 
-fn heating(x: F64) -> F64 { 100.0 + 6.0 * max(0.0, 14.0 - x) }
-
 // Readings that are spread about evenly from 0 to 24 degrees, with noise of 2.
 fn heating_readings(count: Size, edit rng: random.Rng) -> Trial {
   points = List.filled_by(count, i => {
@@ -43,10 +42,7 @@ fn heating_readings(count: Size, edit rng: random.Rng) -> Trial {
 
 // The owner's 24 readings, with a 0 and a -9999 at each two positions.
 fn placed_pairs() -> List<Trial> {
-  points = List.filled_by(24, i => {
-    Point { x: F64(i), y: heating(F64(i)) + [2.0, -1.0, -3.0, 1.0, 3.0, -2.0, 0.0][i % 7] }
-  })
-
+  points = owner.readings(24)
   var trials = List<Trial>()
   for dropout in 0..24 {
     for wild in 0..24 {
@@ -77,9 +73,8 @@ fn along(xs: [F64], noise: F64, edit rng: random.Rng, curve: fn(F64) -> F64) -> 
 }
 
 // The owner's doses, of which the last reads 0.
-fn doses(edit rng: random.Rng) -> Trial {
-  xs = [0.25, 0.5, 1.0, 2.0, 3.0, 4.0, 6.0, 8.0, 12.0, 16.0, 20.0, 24.0, 32.0, 48.0]
-  points = along(xs, 2.0, edit rng, x => 100.0 + 20.0 * max(0.0, x - 18.0))
+fn last_dose_lost(edit rng: random.Rng) -> Trial {
+  points = along(owner.doses, 2.0, edit rng, x => 100.0 + 20.0 * max(0.0, x - 18.0))
   var trial = Trial { points, options: Options { flat_first: true, max_strays: 3 } }
   trial.spoil(13, 0.0)
   trial
@@ -162,7 +157,7 @@ fn main() {
   verdicts = [
     check("a 0 and a -9999 go from any two positions", 1.0, placed_pairs()),
     check("a wild reading hides no dropouts", 0.98, drawn(500, unequal_strays)),
-    check("just the last dose goes", 0.9, drawn(500, doses)),
+    check("just the last dose goes", 0.9, drawn(500, last_dose_lost)),
     check("just a dropout at an end goes", 0.97, drawn(500, dropout_at_an_end)),
     check("two pairs stay", 0.9, drawn(500, two_pairs)),
     check("a bunched segment stays", 0.95, drawn(500, bunched_segment)),

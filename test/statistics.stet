@@ -2,6 +2,7 @@
 
 import bends { Options, Point }
 import random
+import ../tests/owner { degrees }
 
 const sample_count = 300
 
@@ -39,8 +40,6 @@ fn check_ranges(point_count: Size, bend_count: Int, flat_first: Bool) {
     0.98,
   )
 }
-
-const degrees = [0.0, 2.0, 4.0, 7.0, 10.0, 12.0, 15.0, 18.0, 21.0, 23.0, 25.0, 27.0]
 
 // Twelve bills of a building that's flat for 3 to 8 degrees, between heating and cooling.
 fn check_close_bends(noise: F64) {

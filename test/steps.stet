@@ -3,13 +3,10 @@
 
 import bends { Options, Point }
 import random
+import ../tests/owner
 
 fn check_time() {
-  points = List.filled_by(8760, i => {
-    x = F64(59 * i % 300 - 50) / 10.0
-    Point { x, y: 100.0 + 6.0 * max(0.0, 14.0 - x) + [2.0, -1.0, -3.0, 1.0, 3.0, -2.0, 0.0][i % 7] }
-  })
-
+  points = owner.hourly_year()
   for step in [0.5, 0.001, 1e-300] {
     start = Clock.monotonic()
     fit = bends.fit(points, Options { flat_last: true, step })

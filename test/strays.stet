@@ -3,6 +3,7 @@
 import bends { Fit, Options, Point }
 import math { tau }
 import random
+import ../tests/owner
 
 const options = Options { flat_last: true, max_strays: 20 }
 
@@ -11,7 +12,7 @@ fn year(count: Size, noise: F64, cooling: F64, edit rng: random.Rng) -> List<Poi
   weather = if count == 365 { 3.0 } else { 1.0 }
   List.filled_by(count, i => {
     x = (12.0 - 11.0 * (tau * F64(i) / F64(count)).cos() + weather * rng.normal()).round_to(1)
-    y = 100.0 + 6.0 * max(0.0, 14.0 - x) + cooling * max(0.0, x - 19.0)
+    y = owner.heating(x) + cooling * max(0.0, x - 19.0)
     Point { x, y: y + noise * rng.normal() }
   })
 }
@@ -95,11 +96,8 @@ fn check_idle_summers(noise: F64, least_found: F64) {
 }
 
 fn check_time() {
-  points = List.filled_by(8760, i => {
-    x = F64(59 * i % 300 - 50) / 10.0
-    y = 100.0 + 6.0 * max(0.0, 14.0 - x) + [2.0, -1.0, -3.0, 1.0, 3.0, -2.0, 0.0][i % 7]
-    Point { x, y: if i % 87 == 0 and i <= 8613 { 0.0 } else { y } }
-  })
+  var points = owner.hourly_year()
+  for i in 0..100 { points[87 * i].y = 0.0 }
 
   start = Clock.monotonic()
   fit = bends.fit(points, Options { ..options, max_strays: 200 })

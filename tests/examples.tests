@@ -1,14 +1,11 @@
 // Fits whose numbers the owner supplied, to within 0.01.
 
-import ../bends { Fit, Options, Point, Range, fit }
-import ./samples { degrees }
+import ../bends { Fit, Options, Range, fit }
+import ./owner { degrees }
+import ./samples
 
 // Within 1 of a building that heats below 14 degrees, and cools above 19.
-const bills = [185, 171, 160, 143, 123, 112, 101, 99, 116, 133, 147, 164]
-
-fn points_of(xs: [F64], ys: [Int]) -> List<Point> {
-  List.filled_by(xs.size, i => Point { x: xs[i], y: F64(ys[i]) })
-}
+const two_bend_usage = [185, 171, 160, 143, 123, 112, 101, 99, 116, 133, 147, 164]
 
 // An estimate, and the low and high edges of its range.
 type Expected = (F64, F64, F64)
@@ -32,7 +29,7 @@ fn check_slope(found: Fit, segment: Int, expected: Expected) {
 }
 
 test "the ranges of two close bends hold the building's true ones" {
-  found = fit(points_of(degrees, bills))
+  found = fit(samples.listed(degrees, two_bend_usage))
   check_bends(found, [(12.0, 4.858, 16.665), (18.475, 16.595, 22.569)])
   check_slope(found, 0, (-6.135, -6.746, -5.495))
   check_slope(found, 1, (-2.247, -5.521, 6.718))
@@ -40,13 +37,13 @@ test "the ranges of two close bends hold the building's true ones" {
 }
 
 test "mirrored bills have mirrored ranges" {
-  found = fit(points_of(degrees.map(x => -x), bills))
+  found = fit(samples.listed(degrees.map(x => -x), two_bend_usage))
   check_bends(found, [(-18.475, -22.569, -16.595), (-12.0, -16.665, -4.858)])
   check_slope(found, 1, (2.247, -6.718, 5.521))
 }
 
 test "a minimum of two inputs fits the bills closely, with narrow ranges" {
-  found = fit(points_of(degrees, bills), Options { min_inputs: 2 })
+  found = fit(samples.listed(degrees, two_bend_usage), Options { min_inputs: 2 })
   check_bends(found, [(13.62, 12.713, 14.3), (18.747, 18.264, 19.267)])
   check_slope(found, 1, (-0.667, -1.778, 0.445))
 }
@@ -54,14 +51,14 @@ test "a minimum of two inputs fits the bills closely, with narrow ranges" {
 test "both bends of a step may be in one gap, but its slope's range is finite" {
   ys = [10, 11, 9, 10, 11, 9, 31, 29, 30, 31, 29, 30]
   xs = List.filled_by(12, i => F64(i))
-  found = fit(points_of(xs, ys), Options { flat_first: true, flat_last: true })
+  found = fit(samples.listed(xs, ys), Options { flat_first: true, flat_last: true })
   check_bends(found, [(4.621, 2.632, 6.0), (7.0, 5.0, 8.368)])
   check_slope(found, 1, (8.615, 4.066, 27.608))
 }
 
 test "a slope's range allows for a bend that's nearer the end than the minimum" {
   ys = [251, 237, 226, 209, 189, 178, 161, 141, 124, 113, 106, 106]
-  found = fit(points_of(degrees, ys), Options { flat_last: true })
+  found = fit(samples.listed(degrees, ys), Options { flat_last: true })
   check_bends(found, [(23.0, 22.573, 25.712)])
   check_slope(found, 0, (-6.143, -6.354, -5.633))
 }

@@ -108,8 +108,8 @@ test "a few stray points in a row aren't a pattern" {
 // The pin is at a y of 0, whose last digit is too small to pass the other misses off as rounding.
 test "a point that's far heavier than the rest doesn't hide a pattern" {
   pin = Point { x: 17.5, y: 0.0, weight: each(1e12, 1e300) }
-  bills = samples.seasons(36).map(point => Point { ..point, y: point.y - 128.0 })
-  expect fit(bills + [pin], Options { max_bends: 0 }).leaves_pattern
+  lowered = samples.seasons(36).map(point => Point { ..point, y: point.y - 128.0 })
+  expect fit(lowered + [pin], Options { max_bends: 0 }).leaves_pattern
 }
 
 test "a smooth curve stops at 24 bends, and leaves a pattern" {

@@ -2,6 +2,12 @@
 
 import random
 import ../bends { Point }
+import ./owner { degrees, wobble }
+
+// Points that are written out, all of one weight.
+pub fn listed(xs: [F64], ys: [Int], weight: F64 = 1.0) -> List<Point> {
+  List.filled_by(xs.size, i => Point { x: xs[i], y: F64(ys[i]), weight })
+}
 
 // Points on a curve at x = 0, 1, 2 and so on, with normal noise of the given size.
 pub fn along(count: Size, noise: F64, seed: Int, curve: fn(F64) -> F64) -> List<Point> {
@@ -28,9 +34,6 @@ pub fn ragged(input_count: Size, seed: Int) -> List<Point> {
   points
 }
 
-// The mean temperatures of twelve months.
-pub const degrees = [0.0, 2.0, 4.0, 7.0, 10.0, 12.0, 15.0, 18.0, 21.0, 23.0, 25.0, 27.0]
-
 // A year's bills for a building that starts to cool 3 to 8 degrees above where it stops heating.
 pub fn year(seed: Int) -> List<Point> {
   var rng = random.new(seed)
@@ -45,8 +48,7 @@ pub fn year(seed: Int) -> List<Point> {
 // Monthly bills against the month, which are high in winter and level in summer.
 pub fn seasons(months: Size) -> List<Point> {
   usage = [178, 169, 145, 112, 100, 100, 100, 100, 100, 112, 145, 169]
-  noise = [2, -1, -3, 1, 3, -2, 0]
-  List.filled_by(months, i => Point { x: F64(i), y: F64(usage[i % 12] + noise[i % 7]) })
+  List.filled_by(months, i => Point { x: F64(i), y: F64(usage[i % 12]) + wobble(i) })
 }
 
 // Points on a zigzag whose bends are evenly spaced.

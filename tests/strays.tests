@@ -1,19 +1,8 @@
 // The owner's cases for setting strays aside. Their numbers are given to within 0.01.
 
 import ../bends { Fit, Options, Point, fit }
-
-fn wobble(i: Int) -> F64 { [2.0, -1.0, -3.0, 1.0, 3.0, -2.0, 0.0][i % 7] }
-
-fn wobbly(count: Size, curve: fn(F64) -> F64) -> List<Point> {
-  List.filled_by(count, i => Point { x: F64(i), y: curve(F64(i)) + wobble(i) })
-}
-
-fn daily(count: Size) -> List<Point> {
-  List.filled_by(count, i => {
-    x = F64(59 * i % 300 - 50) / 10.0
-    Point { x, y: 100.0 + 6.0 * max(0.0, 14.0 - x) + wobble(i) }
-  })
-}
+import ./owner { bills, doses, heating, readings, wobble, wobbly }
+import ./samples
 
 fn positions(found: Fit) -> List<Size> { found.strays.map(stray => stray.position) }
 
@@ -29,23 +18,8 @@ fn check_bend(found: Fit, x: F64, low: F64, high: F64) {
   expect bend.x_range.low.is_near(low, 0.01) and bend.x_range.high.is_near(high, 0.01)
 }
 
-const bills = [
-  (-1.5, 141, 33),
-  (0.8, 121, 28),
-  (5.1, 101, 30),
-  (10.2, 165, 31),
-  (15.6, 43, 29),
-  (19.4, 38, 32),
-  (22.3, 41, 30),
-  (21.5, 37, 31),
-  (17.0, 42, 30),
-  (11.8, 60, 29),
-  (6.3, 88, 33),
-  (1.9, 119, 29),
-]
-
 test "a mistyped bill is set aside" {
-  var points = bills.map(((x, y, weight)) => Point { x, y: F64(y), weight: F64(weight) })
+  points = bills(165)
   options = Options { flat_last: true, max_strays: 3 }
   found = fit(points, options)
   check_strays(found, [(3, 96.96)])
@@ -58,14 +32,13 @@ test "a mistyped bill is set aside" {
 
   check_strays(fit([Point { x: 5.0, y: 1e6, weight: 0.0 }] + points, options), [(4, 96.96)])
 
-  points[3].y = 65.0
-  mended = fit(points, options)
+  mended = fit(bills(), options)
   check_strays(mended, [])
   expect mended.bends.map(bend => bend.x.round_to(2)) == [14.58]
 }
 
 test "four bad days are set aside, or the worst of them if only one may go" {
-  var points = daily(365)
+  var points = owner.daily_year()
   options = Options { flat_last: true, max_strays: 10 }
   check_strays(fit(points, options), [])
 
@@ -83,7 +56,7 @@ test "four bad days are set aside, or the worst of them if only one may go" {
 }
 
 test "a failed thermometer's reading is set aside, though a bend would reach it" {
-  var points = daily(365)
+  var points = owner.daily_year()
   points[200].x = -99.0
   found = fit(points, Options { flat_last: true, max_strays: 10 })
   check_strays(found, [(200, -620.60)])
@@ -137,15 +110,13 @@ test "a stray stays if the rest have too few inputs without it" {
 }
 
 test "a hundred dropouts in a year of hours are set aside" {
-  var points = daily(8760)
+  var points = owner.hourly_year()
   dropouts = List.filled_by(100, i => 87 * i)
   for i in dropouts { points[i].y = 0.0 }
   found = fit(points, Options { flat_last: true, max_strays: 200 })
   expect positions(found) == dropouts and not found.keeps_strays
   expect found.bends.map(bend => bend.x.round_to(2)) == [14.0] and found.noise.is_near(2.0, 0.01)
 }
-
-fn heating(count: Size) -> List<Point> { wobbly(count, x => 100.0 + 6.0 * max(0.0, 14.0 - x)) }
 
 // Checks that just the given points went, and that the rest have one bend and no mark.
 fn check_plain(found: Fit, gone: [Size], bend: F64) {
@@ -154,7 +125,7 @@ fn check_plain(found: Fit, gone: [Size], bend: F64) {
 }
 
 test "a -9999 doesn't hide a dropout" {
-  var points = heating(24)
+  var points = readings(24)
   points[1].y = 0.0
   points[9].y = -9999.0
   found = fit(points, Options { flat_last: true, max_strays: 5 })
@@ -164,18 +135,17 @@ test "a -9999 doesn't hide a dropout" {
 }
 
 test "a -9999 doesn't hide a dropout among twelve bills" {
-  var points = bills.map(((x, y, weight)) => Point { x, y: F64(y), weight: F64(weight) })
-  for (i, y) in [(3, 65.0), (6, -9999.0), (11, 0.0)] { points[i].y = y }
+  var points = bills()
+  points[6].y = -9999.0
+  points[11].y = 0.0
   found = fit(points, Options { flat_last: true, max_strays: 3 })
   check_plain(found, [6, 11], 14.62)
   expect found.segments[0].slope.is_near(-6.12, 0.01) and found.noise.is_near(17.64, 0.01)
 }
 
-const doses = [0.25, 0.5, 1.0, 2.0, 3.0, 4.0, 6.0, 8.0, 12.0, 16.0, 20.0, 24.0, 32.0, 48.0]
-
 test "a dropout at the last x goes, and the readings before it stay" {
   responses = [99, 100, 100, 99, 101, 100, 99, 100, 100, 99, 140, 220, 380, 0]
-  var points = List.filled_by(14, i => Point { x: doses[i], y: F64(responses[i]) })
+  var points = samples.listed(doses, responses)
   options = Options { flat_first: true, max_strays: 3 }
   found = fit(points, options)
   check_plain(found, [13], 17.985)
@@ -195,7 +165,7 @@ test "a dropout at the last x doesn't get a bend of its own" {
 test "good readings in two pairs stay, with or without a dropout elsewhere" {
   xs = [1.9, 2.8, 6.1, 6.5, 10.1, 11.4, 14.0, 16.5, 17.4, 20.7, 21.8, 24.7]
   ys = [119, 126, 160, 165, 170, 169, 169, 171, 171, 172, 169, 170]
-  var points = List.filled_by(12, i => Point { x: xs[i], y: F64(ys[i]) })
+  var points = samples.listed(xs, ys)
   options = Options { flat_last: true, max_strays: 3 }
   clean = fit(points, options)
   check_plain(clean, [], 7.07)
@@ -209,7 +179,7 @@ test "good readings in two pairs stay, with or without a dropout elsewhere" {
 
 test "exact points that are given twice stay" {
   xs = [2.0, 3.8, 8.1, 9.6, 15.3, 18.1, 21.0, 22.1]
-  points = xs.map(x => Point { x, y: 100.0 + 6.0 * max(0.0, 14.0 - x) })
+  points = xs.map(x => Point { x, y: heating(x) })
   check_plain(fit(points + points, Options { flat_last: true, max_strays: 4 }), [], 14.0)
 }
 
@@ -227,7 +197,7 @@ fn with_dropouts(take points: List<Point>, first: Size, count: Size) -> List<Poi
 
 test "five dropouts in a row go, though bends could follow them" {
   (first, bend) = each((5, 14.23), (6, 14.20), (7, 13.86), (8, 14.27), (9, 14.30))
-  found = fit(with_dropouts(heating(24), first, 5), Options { flat_last: true, max_strays: 6 })
+  found = fit(with_dropouts(readings(24), first, 5), Options { flat_last: true, max_strays: 6 })
   check_plain(found, List.filled_by(5, i => first + i), bend)
   if first == 7 {
     expect found.segments[0].slope.is_near(-6.09, 0.01) and found.noise.is_near(2.12, 0.01)
@@ -236,8 +206,8 @@ test "five dropouts in a row go, though bends could follow them" {
 
 test "five dropouts go from longer readings too, but six are a real level" {
   options = Options { flat_last: true, max_strays: 10 }
-  check_plain(fit(with_dropouts(heating(40), 20, 5), options), [20, 21, 22, 23, 24], 14.06)
-  check_strays(fit(with_dropouts(heating(40), 20, 6), options), [])
+  check_plain(fit(with_dropouts(readings(40), 20, 5), options), [20, 21, 22, 23, 24], 14.06)
+  check_strays(fit(with_dropouts(readings(40), 20, 6), options), [])
 }
 
 test "a noisy run at the end goes whole" {

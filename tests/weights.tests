@@ -5,10 +5,6 @@ import ../bends { Fit, Options, Point, Range, fit }
 import ./plain { Flats }
 import ./samples
 
-fn bills(xs: [Int], ys: [Int], weight: F64) -> List<Point> {
-  List.filled_by(xs.size, i => Point { x: F64(xs[i]), y: F64(ys[i]), weight })
-}
-
 fn places(found: Fit) -> List<F64> { found.bends.map(bend => bend.x.round_to(2)) }
 
 // The owner allows a millionth of a number's size, or of its range's width.
@@ -40,23 +36,23 @@ fn check_near(usual: [F64], scaled: [F64], width: F64) {
 }
 
 test "a bend that's plausible at the first bill is marked, whatever the bills all weigh" {
-  xs = [0, 2, 3, 5, 8, 10, 14, 17, 19, 20, 23, 24]
+  xs = [0.0, 2.0, 3.0, 5.0, 8.0, 10.0, 14.0, 17.0, 19.0, 20.0, 23.0, 24.0]
   ys = [182, 172, 167, 158, 138, 122, 99, 99, 103, 108, 133, 140]
   weight = each(0.1, 1.0, 3.0, 30.0)
-  found = fit(bills(xs, ys, weight))
+  found = fit(samples.listed(xs, ys, weight))
   expect places(found) == [5.0, 13.49, 19.27]
   expect found.bends[0].x_range.low == 0.0 and found.bends[0].is_poorly_located
-  check_same_but_for_noise(fit(bills(xs, ys, 1.0)), found, weight)
+  check_same_but_for_noise(fit(samples.listed(xs, ys, 1.0)), found, weight)
 }
 
 test "a bend's range takes in a distant plausible fit, whatever the bills all weigh" {
-  xs = [0, 2, 3, 6, 7, 12, 13, 17, 20, 21, 23, 24]
+  xs = [0.0, 2.0, 3.0, 6.0, 7.0, 12.0, 13.0, 17.0, 20.0, 21.0, 23.0, 24.0]
   ys = [177, 171, 168, 149, 140, 114, 104, 102, 104, 112, 127, 139]
   weight = each(0.1, 1.0, 3.0, 30.0)
-  found = fit(bills(xs, ys, weight))
+  found = fit(samples.listed(xs, ys, weight))
   expect places(found) == [3.0, 13.0, 20.04]
   expect found.bends[2].x_range.low.is_near(17.0, 1e-5) and found.bends[2].x_range.high == 24.0
-  check_same_but_for_noise(fit(bills(xs, ys, 1.0)), found, weight)
+  check_same_but_for_noise(fit(samples.listed(xs, ys, 1.0)), found, weight)
 }
 
 // Spare bends are the hardest case, since many of their places have the same error.
