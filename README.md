@@ -201,4 +201,4 @@ A call fits all the points, searches for strays by some 8 to 25 rougher fits, an
 - Drawn weights are multiplied by drawn numbers, and only the noise may change. That rests on rounding their ratios, and NOTES.md has the rare tie that's exempt.
 - test/statistics.stet counts false bends, and how often ranges hold the truth. test/patterns.stet counts false patterns.
 - Fits with a step are compared with the plain regression, and their bends with a full search of the multiples. test/steps.stet times them, and counts how often ranges hold the truth.
-- Drawn points with strays are shuffled and have their weights scaled, and the same points have to go. test/strays.stet counts how often just the bad readings do, in drawn years. test/plain_strays.stet does that for dropouts that a bend could follow, and for short segments that should stay. test/stray_times.stet and slow/steep_curves.stet time the search.
+- Drawn points with strays are shuffled and have their weights scaled, and the same points have to go. test/strays.stet counts how often just the bad readings do, in drawn years. test/obvious_strays.stet does that for dropouts that a bend could follow, and for short segments that should stay. test/stray_times.stet and slow/steep_curves.stet time the search.

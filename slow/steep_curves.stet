@@ -2,12 +2,11 @@
 // gate doesn't run this. Build it with `stet build slow/steep_curves.stet -o tmp/steep_curves`.
 
 import bends { Options, Point }
+import ../test/measure { timed_fit }
 import ../tests/owner { wobble }
 
 fn check_time(what: Str, points: [Point], limit: Duration) {
-  start = Clock.monotonic()
-  _ = bends.fit(points, Options { max_strays: 3 })
-  took = Clock.monotonic() - start
+  (_, took) = timed_fit(points, Options { max_strays: 3 })
   Console.print("{what} took {took}, of at most {limit}")
   if took >= limit { panic("that was too long") }
 }

@@ -2,6 +2,7 @@
 
 import bends { Options, Point }
 import random
+import ../tests/views { places, positions, rounded_places }
 
 fn main() {
   var rng = random.new(1)
@@ -10,14 +11,12 @@ fn main() {
     Point { x, y: x.clamp(0.41, 0.73) + 0.05 * rng.normal() }
   })
 
-  if bends.fit(points).bends.map(bend => bend.x.round_to(2)) != [0.41, 0.73] {
-    panic("the two bends weren't found")
-  }
+  if rounded_places(bends.fit(points), 2) != [0.41, 0.73] { panic("the two bends weren't found") }
 
   // Nearly every gap holds a multiple of the finer step.
   for step in [0.01, 1e-6] {
-    places = bends.fit(points, Options { step }).bends.map(bend => bend.x)
-    if places.map(x => x.round_to(2)) != [0.41, 0.73] or places.any(x => x != x.round_to(6)) {
+    fit = bends.fit(points, Options { step })
+    if rounded_places(fit, 2) != [0.41, 0.73] or places(fit) != rounded_places(fit, 6) {
       panic("the two bends weren't put on the multiples")
     }
   }
@@ -27,7 +26,5 @@ fn main() {
 
   // The first fit would spend most of a minute on bends that reach the dropouts.
   fit = bends.fit(points, Options { max_strays: 2000, max_bends: 4 })
-  if fit.strays.map(stray => Int(stray.position)) != dropouts or fit.bends.size != 2 {
-    panic("the dropouts weren't set aside")
-  }
+  if positions(fit) != dropouts or fit.bends.size != 2 { panic("the dropouts weren't set aside") }
 }

@@ -2,6 +2,7 @@
 
 import bends { Point }
 import random
+import ./measure { check_share }
 
 const sample_count = 300
 
@@ -20,9 +21,8 @@ fn main() {
   for count in [12, 36, 365] {
     for points_per_x in [1, 3] {
       fits = List.filled_by(sample_count, seed => bends.fit(sample(count, points_per_x, seed)))
-      marked = fits.count(fit => fit.leaves_pattern)
-      Console.print("{count} points, {points_per_x} to an x: {marked} of {sample_count} marked")
-      if 100 * marked > sample_count { panic("that's too many") }
+      marks = fits.map(fit => fit.leaves_pattern)
+      check_share("marked, of {count} points with {points_per_x} to an x", marks, 0.0, 0.01)
     }
   }
 }

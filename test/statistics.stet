@@ -3,6 +3,7 @@
 import bends { Options, Point }
 import random
 import ../tests/owner { degrees }
+import ./measure { check_share }
 
 const sample_count = 300
 
@@ -13,12 +14,6 @@ fn sample(count: Size, noise: F64, seed: Int, curve: fn(F64) -> F64) -> List<Poi
     weight = 0.5 + rng.float()
     Point { x, y: curve(x) + noise * rng.normal() / weight.sqrt(), weight }
   })
-}
-
-fn check_share(what: Str, outcomes: [Bool], low: F64, high: F64) {
-  share = F64(outcomes.count(outcome => outcome)) / F64(outcomes.size)
-  Console.print("{what}: {share.to_fixed(3)}")
-  if not (low <= share <= high) { panic("that share is out of bounds") }
 }
 
 // The shape is flat, rises with a slope of 1 from 0.41, and for two bends is flat again from 0.73.

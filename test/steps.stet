@@ -4,21 +4,19 @@
 import bends { Options, Point }
 import random
 import ../tests/owner
+import ./measure { check_share, timed_fit }
 
 fn check_time() {
   points = owner.hourly_year()
   for step in [0.5, 0.001, 1e-300] {
-    start = Clock.monotonic()
-    fit = bends.fit(points, Options { flat_last: true, step })
-    took = Clock.monotonic() - start
+    (fit, took) = timed_fit(points, Options { flat_last: true, step })
     Console.print("a year of hours with a step of {step} took {took}")
     if fit.bends.size != 1 or took >= 1s { panic("it should get one bend in under 1 s") }
   }
 }
 
 fn check_ranges(count: Size, year_count: Size) {
-  var hits = 0
-  for seed in 0..year_count {
+  hits = List.filled_by(year_count, seed => {
     var rng = random.new(seed)
     truth = 12.0 + 4.0 * rng.float()
     points = List.filled_by(count, i => {
@@ -27,11 +25,10 @@ fn check_ranges(count: Size, year_count: Size) {
     })
 
     fit = bends.fit(points, Options { flat_last: true, max_bends: 1, step: 1.0 })
-    if fit.bends is [bend] and bend.x_range.has(truth) { hits += 1 }
-  }
+    fit.bends is [bend] and bend.x_range.has(truth)
+  })
 
-  Console.print("{count} readings: the range held the true bend in {hits} of {year_count} years")
-  if 100 * hits < 93 * year_count { panic("that's too few") }
+  check_share("the range holds the true bend of {count} readings", hits, 0.93, 1.0)
 }
 
 fn main() {

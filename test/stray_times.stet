@@ -1,14 +1,9 @@
 // Checks that the search for strays doesn't dwarf the two fits that a call needs anyway, which are
 // those with and without its strays. The shapes are ones that no few lines follow.
 
-import bends { Fit, Options, Point }
+import bends { Options, Point }
 import random
-
-fn timed_fit(points: [Point], options: Options) -> (Fit, Duration) {
-  start = Clock.monotonic()
-  fit = bends.fit(points, options)
-  (fit, Clock.monotonic() - start)
-}
+import ./measure { timed_fit }
 
 // Returns false if allowing strays takes too long.
 fn check(what: Str, points: [Point]) -> Bool {

@@ -4,6 +4,8 @@ import bends { Fit, Options, Point }
 import math { tau }
 import random
 import ../tests/owner
+import ../tests/views { positions }
+import ./measure { check_share, timed_fit }
 
 const options = Options { flat_last: true, max_strays: 20 }
 
@@ -15,12 +17,6 @@ fn year(count: Size, noise: F64, cooling: F64, edit rng: random.Rng) -> List<Poi
     y = owner.heating(x) + cooling * max(0.0, x - 19.0)
     Point { x, y: y + noise * rng.normal() }
   })
-}
-
-fn check_share(what: Str, outcomes: [Bool], low: F64, high: F64) {
-  share = F64(outcomes.count(outcome => outcome)) / F64(outcomes.size)
-  Console.print("{what}: {share.to_fixed(3)}")
-  if not (low <= share <= high) { panic("that share is out of bounds") }
 }
 
 // Each year's fit, and whether its strays are just the readings that were made 0 or double.
@@ -35,7 +31,7 @@ fn spoiled_years(year_count: Size, count: Size, bad_count: Size) -> List<(Fit, B
     }
 
     fit = bends.fit(points, options)
-    is_right = fit.strays.map(stray => Int(stray.position)) == bad and not fit.keeps_strays
+    is_right = positions(fit) == bad and not fit.keeps_strays
     (fit, is_right)
   })
 }
@@ -81,9 +77,7 @@ fn check_idle_summers(noise: F64, least_found: F64) {
       points.map(point => Point { ..point, weight: if point.y == 0.0 { 0.0 } else { 1.0 } })
     losses.push(not bends.fit(heated, Options { max_strays: 20 }).strays.is_empty())
     heated[1].y *= 2.0
-    finds.push(
-      bends.fit(heated, Options { max_strays: 20 }).strays.map(stray => stray.position) == [1]
-    )
+    finds.push(positions(bends.fit(heated, Options { max_strays: 20 })) == [1])
   }
 
   check_share(
@@ -99,9 +93,7 @@ fn check_time() {
   var points = owner.hourly_year()
   for i in 0..100 { points[87 * i].y = 0.0 }
 
-  start = Clock.monotonic()
-  fit = bends.fit(points, Options { ..options, max_strays: 200 })
-  took = Clock.monotonic() - start
+  (fit, took) = timed_fit(points, Options { ..options, max_strays: 200 })
   Console.print("a year of hours lost {fit.strays.size} points in {took}")
   if fit.strays.size != 100 or took >= 2s { panic("it should lose 100 in under 2 s") }
 }

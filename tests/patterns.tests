@@ -4,11 +4,11 @@ import random
 import ../bends { Options, Point, fit }
 import ./plain { Flats }
 import ./samples
+import ./views { places, rounded_places }
 
 test "three years of seasonal bills get their eight bends" {
   found = fit(samples.seasons(36))
-  expect found.bends.map(bend => bend.x.round_to(2))
-    == [3.68, 8.64, 11.59, 15.88, 20.18, 24.37, 27.43, 32.67]
+  expect rounded_places(found, 2) == [3.68, 8.64, 11.59, 15.88, 20.18, 24.37, 27.43, 32.67]
   expect found.scores[8].round_to(1) == -73.8 and found.noise.round_to(2) == 5.02
   expect not found.leaves_pattern
 }
@@ -28,7 +28,7 @@ test "an exact zigzag gets all its bends" {
   set_time_limit(120s)
   (count, options) = each((5, Options {}), (19, Options {}), (27, Options { max_bends: 30 }))
   found = fit(sixes(6 * (count + 1)), options)
-  expect found.bends.map(bend => bend.x.round_to(9)) == List.filled_by(count, i => F64(6 * (i + 1)))
+  expect rounded_places(found, 9) == List.filled_by(count, i => F64(6 * (i + 1)))
   expect not found.leaves_pattern
 }
 
@@ -71,8 +71,7 @@ test "a fit is marked just when a plain regression leaves a pattern, in any orde
     options = Options { flat_first: flats.first, flat_last: flats.last, max_bends: seed % 3 }
     points = samples.ragged(12 + seed % 40, seed)
     found = fit(points, options)
-    places = found.bends.map(bend => bend.x)
-    expect found.leaves_pattern == plain.leaves_pattern(points, places, flats)
+    expect found.leaves_pattern == plain.leaves_pattern(points, places(found), flats)
     if found.leaves_pattern { marked += 1 }
 
     others = points.reversed().map(point => Point { ..point, weight: 0.3 * point.weight })
@@ -90,14 +89,14 @@ test "a wave is a pattern, unless it's small enough to count as rounding" {
 
 test "points that share an x count by their mean, so exact means leave no pattern" (seed: u32) {
   var rng = random.new(seed)
-  places = List.filled_by(seed % 4, i => 4.0 + 12.0 * F64(i) + F64(rng.below(12)) / 2.0)
-  means = samples.along(40, 0.0, 1, x => 0.1 * x + places.sum(place => max(x, place)))
+  corners = List.filled_by(seed % 4, i => 4.0 + 12.0 * F64(i) + F64(rng.below(12)) / 2.0)
+  means = samples.along(40, 0.0, 1, x => 0.1 * x + corners.sum(corner => max(x, corner)))
   points = means.flat_map(mean => {
     [-0.1, -0.1, -0.1, 0.3].map(miss => Point { ..mean, y: mean.y + miss })
   })
 
   found = fit(points, Options { max_bends: 3 })
-  expect found.bends.size == places.size and not found.leaves_pattern
+  expect found.bends.size == corners.size and not found.leaves_pattern
 }
 
 test "a few stray points in a row aren't a pattern" {

@@ -5,8 +5,7 @@ import ../bends { Fit, Options, Point, Range, fit }
 import ../fitting/student
 import ./plain { Flats }
 import ./samples
-
-fn places(found: Fit) -> List<F64> { found.bends.map(bend => bend.x) }
+import ./views { places, positions }
 
 fn takes_in(range: Range, other: Range) -> Bool { range.has(other.low) and range.has(other.high) }
 
@@ -112,7 +111,7 @@ test "a stray stays if a coarse step leaves it within three times the noise" {
   points[30].y += 5.0
   options = Options { max_strays: 5 }
   fine = fit(points, Options { ..options, step: 1.0 })
-  expect fine.strays.map(stray => stray.position) == [30] and not fine.keeps_strays
+  expect positions(fine) == [30] and not fine.keeps_strays
 
   coarse = fit(points, Options { ..options, step: 10.0 })
   expect coarse.strays == [] and coarse.keeps_strays

@@ -2,12 +2,11 @@
 
 import ../bends { Fit, Options, Point, fit }
 import ./owner { bills }
+import ./views { places }
 
 fn fit_flat_last(points: [Point], step: F64?) -> Fit {
   fit(points, Options { flat_last: true, step })
 }
-
-fn places(found: Fit) -> List<F64> { found.bends.map(bend => bend.x) }
 
 fn corners(found: Fit) -> List<(F64, F64)> { found.bends.map(bend => (bend.x, bend.y.round_to(2))) }
 

@@ -4,6 +4,7 @@ import random
 import ../bends { Fit, Options, Point, fit }
 import ./plain { Flats }
 import ./samples
+import ./views { positions }
 
 // Ragged points, some of which are thrown off by a little or a lot, copied or made weightless.
 fn spoiled(seed: Int) -> List<Point> {
@@ -18,8 +19,6 @@ fn spoiled(seed: Int) -> List<Point> {
 
   points
 }
-
-fn positions(found: Fit) -> List<Size> { found.strays.map(stray => stray.position) }
 
 fn check_rules(points: [Point], options: Options, found: Fit) {
   expect found.strays.size <= min(options.max_strays, points.count(point => point.weight > 0.0) / 4)

@@ -3,10 +3,9 @@
 import ../bends { Fit, Options, Point, fit }
 import ./owner { bills, doses, heating, readings, wobble, wobbly }
 import ./samples
+import ./views { positions, rounded_places }
 
-fn positions(found: Fit) -> List<Size> { found.strays.map(stray => stray.position) }
-
-fn check_strays(found: Fit, expected: [(Size, F64)]) {
+fn check_strays(found: Fit, expected: [(Int, F64)]) {
   expect positions(found) == expected.map(stray => stray.0) and not found.keeps_strays
   for i, stray in found.strays { expect stray.miss.is_near(expected[i].1, 0.01) }
 }
@@ -34,7 +33,7 @@ test "a mistyped bill is set aside" {
 
   mended = fit(bills(), options)
   check_strays(mended, [])
-  expect mended.bends.map(bend => bend.x.round_to(2)) == [14.58]
+  expect rounded_places(mended, 2) == [14.58]
 }
 
 test "four bad days are set aside, or the worst of them if only one may go" {
@@ -81,7 +80,7 @@ test "exact points lose a stray, and nothing that's only rounding" {
 
 test "a late bend, a distant point and a heavy one are no strays" {
   late_bend = wobbly(30, x => 100.0 + 20.0 * max(0.0, x - 26.5))
-  expect fit(late_bend).bends.map(bend => bend.x.round_to(2)) == [26.44]
+  expect rounded_places(fit(late_bend), 2) == [26.44]
 
   line = wobbly(20, x => 2.0 * x)
   points = each(
@@ -115,11 +114,11 @@ test "a hundred dropouts in a year of hours are set aside" {
   for i in dropouts { points[i].y = 0.0 }
   found = fit(points, Options { flat_last: true, max_strays: 200 })
   expect positions(found) == dropouts and not found.keeps_strays
-  expect found.bends.map(bend => bend.x.round_to(2)) == [14.0] and found.noise.is_near(2.0, 0.01)
+  expect rounded_places(found, 2) == [14.0] and found.noise.is_near(2.0, 0.01)
 }
 
 // Checks that just the given points went, and that the rest have one bend and no mark.
-fn check_plain(found: Fit, gone: [Size], bend: F64) {
+fn check_cleared(found: Fit, gone: [Int], bend: F64) {
   expect positions(found) == gone and not found.keeps_strays and not found.leaves_pattern
   expect found.bends.size == 1 and found.bends[0].x.is_near(bend, 0.01)
 }
@@ -129,7 +128,7 @@ test "a -9999 doesn't hide a dropout" {
   points[1].y = 0.0
   points[9].y = -9999.0
   found = fit(points, Options { flat_last: true, max_strays: 5 })
-  check_plain(found, [1, 9], 14.19)
+  check_cleared(found, [1, 9], 14.19)
   expect found.strays[0].miss.is_near(-178.2, 0.1) and found.strays[1].miss.is_near(-10129.5, 0.1)
   expect found.segments[0].slope.is_near(-5.97, 0.01) and found.noise.is_near(2.09, 0.01)
 }
@@ -139,7 +138,7 @@ test "a -9999 doesn't hide a dropout among twelve bills" {
   points[6].y = -9999.0
   points[11].y = 0.0
   found = fit(points, Options { flat_last: true, max_strays: 3 })
-  check_plain(found, [6, 11], 14.62)
+  check_cleared(found, [6, 11], 14.62)
   expect found.segments[0].slope.is_near(-6.12, 0.01) and found.noise.is_near(17.64, 0.01)
 }
 
@@ -148,7 +147,7 @@ test "a dropout at the last x goes, and the readings before it stay" {
   var points = samples.listed(doses, responses)
   options = Options { flat_first: true, max_strays: 3 }
   found = fit(points, options)
-  check_plain(found, [13], 17.985)
+  check_cleared(found, [13], 17.985)
   check_strays(found, [(13, -700.0)])
   expect found.segments[1].slope.is_near(20.0, 0.01) and found.noise.is_near(0.64, 0.001)
 
@@ -168,26 +167,26 @@ test "good readings in two pairs stay, with or without a dropout elsewhere" {
   var points = samples.listed(xs, ys)
   options = Options { flat_last: true, max_strays: 3 }
   clean = fit(points, options)
-  check_plain(clean, [], 7.07)
+  check_cleared(clean, [], 7.07)
   expect clean.segments[0].slope.is_near(10.08, 0.01) and clean.noise.is_near(1.13, 0.01)
 
   points[8].y = 0.0
   found = fit(points, options)
-  check_plain(found, [8], 7.05)
+  check_cleared(found, [8], 7.05)
   expect found.noise.is_near(1.15, 0.01)
 }
 
 test "exact points that are given twice stay" {
   xs = [2.0, 3.8, 8.1, 9.6, 15.3, 18.1, 21.0, 22.1]
   points = xs.map(x => Point { x, y: heating(x) })
-  check_plain(fit(points + points, Options { flat_last: true, max_strays: 4 }), [], 14.0)
+  check_cleared(fit(points + points, Options { flat_last: true, max_strays: 4 }), [], 14.0)
 }
 
 test "exact points stay beside a -9999" {
   xs = [0.1, 4.0, 4.6, 8.3, 9.9, 11.1, 13.8, 15.2, 16.7, 18.9, 21.5]
   points = xs.map(x => Point { x, y: (40.0 + 6.0 * max(0.0, 11.0 - x)).round_to(1) })
   options = Options { flat_last: true, max_strays: 3 }
-  check_plain(fit(points + [Point { x: 24.7, y: -9999.0 }], options), [11], 11.0)
+  check_cleared(fit(points + [Point { x: 24.7, y: -9999.0 }], options), [11], 11.0)
 }
 
 fn with_dropouts(take points: List<Point>, first: Size, count: Size) -> List<Point> {
@@ -198,7 +197,7 @@ fn with_dropouts(take points: List<Point>, first: Size, count: Size) -> List<Poi
 test "five dropouts in a row go, though bends could follow them" {
   (first, bend) = each((5, 14.23), (6, 14.20), (7, 13.86), (8, 14.27), (9, 14.30))
   found = fit(with_dropouts(readings(24), first, 5), Options { flat_last: true, max_strays: 6 })
-  check_plain(found, List.filled_by(5, i => first + i), bend)
+  check_cleared(found, List.filled_by(5, i => first + i), bend)
   if first == 7 {
     expect found.segments[0].slope.is_near(-6.09, 0.01) and found.noise.is_near(2.12, 0.01)
   }
@@ -206,7 +205,7 @@ test "five dropouts in a row go, though bends could follow them" {
 
 test "five dropouts go from longer readings too, but six are a real level" {
   options = Options { flat_last: true, max_strays: 10 }
-  check_plain(fit(with_dropouts(readings(40), 20, 5), options), [20, 21, 22, 23, 24], 14.06)
+  check_cleared(fit(with_dropouts(readings(40), 20, 5), options), [20, 21, 22, 23, 24], 14.06)
   check_strays(fit(with_dropouts(readings(40), 20, 6), options), [])
 }
 

@@ -4,8 +4,7 @@ import random
 import ../bends { Fit, Options, Point, Range, fit }
 import ./plain { Flats }
 import ./samples
-
-fn places(found: Fit) -> List<F64> { found.bends.map(bend => bend.x.round_to(2)) }
+import ./views { rounded_places }
 
 // The owner allows a millionth of a number's size, or of its range's width.
 fn check_same_but_for_noise(usual: Fit, scaled: Fit, factor: F64) {
@@ -40,7 +39,7 @@ test "a bend that's plausible at the first bill is marked, whatever the bills al
   ys = [182, 172, 167, 158, 138, 122, 99, 99, 103, 108, 133, 140]
   weight = each(0.1, 1.0, 3.0, 30.0)
   found = fit(samples.listed(xs, ys, weight))
-  expect places(found) == [5.0, 13.49, 19.27]
+  expect rounded_places(found, 2) == [5.0, 13.49, 19.27]
   expect found.bends[0].x_range.low == 0.0 and found.bends[0].is_poorly_located
   check_same_but_for_noise(fit(samples.listed(xs, ys, 1.0)), found, weight)
 }
@@ -50,7 +49,7 @@ test "a bend's range takes in a distant plausible fit, whatever the bills all we
   ys = [177, 171, 168, 149, 140, 114, 104, 102, 104, 112, 127, 139]
   weight = each(0.1, 1.0, 3.0, 30.0)
   found = fit(samples.listed(xs, ys, weight))
-  expect places(found) == [3.0, 13.0, 20.04]
+  expect rounded_places(found, 2) == [3.0, 13.0, 20.04]
   expect found.bends[2].x_range.low.is_near(17.0, 1e-5) and found.bends[2].x_range.high == 24.0
   check_same_but_for_noise(fit(samples.listed(xs, ys, 1.0)), found, weight)
 }

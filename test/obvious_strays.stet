@@ -3,6 +3,8 @@
 import bends { Options, Point }
 import random
 import ../tests/owner { heating }
+import ../tests/views { positions }
+import ./measure { check_share }
 
 data Trial { points: List<Point>, options: Options, bad: List<Int> = [] }
 
@@ -13,14 +15,11 @@ fn Trial.spoil(edit self, position: Int, y: F64) {
 
 fn Trial.is_right(self) -> Bool {
   fit = bends.fit(@points, @options)
-  fit.strays.map(stray => Int(stray.position)) == @bad.sorted() and not fit.keeps_strays
+  positions(fit) == @bad.sorted() and not fit.keeps_strays
 }
 
-// Returns false if too few of the trials are right.
-fn check(what: Str, least_share: F64, trials: [Trial]) -> Bool {
-  share = F64(trials.count(trial => trial.is_right())) / F64(trials.size)
-  Console.print("{what}: {share.to_fixed(3)}, of at least {least_share}")
-  share >= least_share
+fn check(what: Str, least_share: F64, trials: [Trial]) {
+  check_share(what, trials.map(trial => trial.is_right()), least_share, 1.0)
 }
 
 fn drawn(count: Size, draw: fn(edit random.Rng) -> Trial) -> List<Trial> {
@@ -154,16 +153,12 @@ fn run_of_dropouts(edit rng: random.Rng) -> Trial {
 }
 
 fn main() {
-  verdicts = [
-    check("a 0 and a -9999 go from any two positions", 1.0, placed_pairs()),
-    check("a wild reading hides no dropouts", 0.98, drawn(500, unequal_strays)),
-    check("just the last dose goes", 0.9, drawn(500, last_dose_lost)),
-    check("just a dropout at an end goes", 0.97, drawn(500, dropout_at_an_end)),
-    check("two pairs stay", 0.9, drawn(500, two_pairs)),
-    check("a bunched segment stays", 0.95, drawn(500, bunched_segment)),
-    check("exact points stay", 0.99, drawn(2000, exact_points)),
-    check("just a run of dropouts goes", 0.95, drawn(300, run_of_dropouts)),
-  ]
-
-  if verdicts.has(false) { panic("a share is too low") }
+  check("a 0 and a -9999 go from any two positions", 1.0, placed_pairs())
+  check("a wild reading hides no dropouts", 0.98, drawn(500, unequal_strays))
+  check("just the last dose goes", 0.9, drawn(500, last_dose_lost))
+  check("just a dropout at an end goes", 0.97, drawn(500, dropout_at_an_end))
+  check("two pairs stay", 0.9, drawn(500, two_pairs))
+  check("a bunched segment stays", 0.95, drawn(500, bunched_segment))
+  check("exact points stay", 0.99, drawn(2000, exact_points))
+  check("just a run of dropouts goes", 0.95, drawn(300, run_of_dropouts))
 }

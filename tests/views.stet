@@ -1,0 +1,13 @@
+// The parts of a fit that tests and scripts compare, as lists.
+
+import ../bends { Fit }
+
+// The strays' positions among the points.
+pub fn positions(found: Fit) -> List<Int> { found.strays.map(stray => Int(stray.position)) }
+
+// The bends' xs.
+pub fn places(found: Fit) -> List<F64> { found.bends.map(bend => bend.x) }
+
+pub fn rounded_places(found: Fit, decimals: Int) -> List<F64> {
+  places(found).map(x => x.round_to(decimals))
+}
