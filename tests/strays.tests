@@ -4,7 +4,7 @@
 import ../bends { Fit, Options, Point, fit }
 import ./owner { bills, doses, heating, readings, wobble, wobbly }
 import ./samples
-import ./views { positions, rounded_places, rounded_ranges }
+import ./views { places, positions, rounded_places, rounded_ranges }
 
 // Checks that just the given points went, and that the fit has neither mark.
 fn check_gone(found: Fit, gone: [Int]) {
@@ -106,6 +106,16 @@ test "a dropout at the last x doesn't get a bend of its own" {
   expect found.bends.size == 1
 }
 
+test "dropouts at both ends go, and the lines span only the rest" {
+  var points = readings(24)
+  for i in [0, 23] { points[i].y = 0.0 }
+  found = fit(points, Options { max_strays: 3 })
+  check_gone(found, [0, 23])
+  expect misses(found, 2) == [-183.21, -100.79] and rounded_places(found, 2) == [14.28]
+  expect found.segments[0].start.x == 1.0 and found.segments[1].end.x == 22.0
+  expect found.predict(-10.0).round_to(2) == 242.15 and found.predict(40.0).round_to(2) == 104.23
+}
+
 // Dropouts in a row
 
 test "five dropouts in a row go, though bends could follow them" {
@@ -125,6 +135,22 @@ test "five dropouts go from longer readings too, but six are a real level" {
   expect rounded_places(found, 2) == [14.06]
 
   check_gone(fit(with_dropouts(readings(40), 20, 6), options), [])
+}
+
+test "six dropouts go if the minimum of inputs is four" {
+  options = Options { flat_last: true, max_strays: 10, min_inputs: 4 }
+  found = fit(with_dropouts(readings(40), 20, 6), options)
+  check_gone(found, [20, 21, 22, 23, 24, 25])
+  expect rounded_places(found, 2) == [14.08] and found.noise.round_to(2) == 2.12
+}
+
+test "five dropouts go with a step too" {
+  options = Options { flat_last: true, max_strays: 6, step: 0.5 }
+  found = fit(with_dropouts(readings(24), 7, 5), options)
+  check_gone(found, [7, 8, 9, 10, 11])
+  expect misses(found, 2)[0] == -141.87
+  expect places(found) == [14.0] and found.bends[0].y.round_to(2) == 99.67
+  expect found.segments[0].slope.round_to(3) == -6.027 and found.noise.round_to(2) == 2.13
 }
 
 test "five low, noisy readings at the end all go" {
@@ -213,6 +239,15 @@ test "four bad days are set aside, or the worst of them if only one may go" {
 
   limited = fit(points, Options { ..options, max_strays: 1 })
   expect positions(limited) == [43] and limited.keeps_strays
+}
+
+test "if only one may go, a -9999 does, and the dropout that stays hides the bend" {
+  var points = readings(24)
+  points[1].y = 0.0
+  points[9].y = -9999.0
+  found = fit(points, Options { flat_last: true, max_strays: 1 })
+  expect positions(found) == [9] and misses(found, 2) == [-10117.43] and found.keeps_strays
+  expect found.bends == [] and found.noise.round_to(2) == 38.26
 }
 
 test "no more than a quarter of the points go" {
