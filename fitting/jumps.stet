@@ -1,15 +1,23 @@
 // Finds where the readings jump, as they do around dropouts. It needs no fit, so it sees those that
-// a fit has bent to follow.
+// a fit has bent to follow. The inputs between two jumps are a real level if there are enough of
+// them, and otherwise a suspect.
 
-import ../bends { Range }
 import ./inputs { Inputs }
 
-// A run is closed by a jump that's at least this share of the largest.
+// A suspect is closed by a jump that's at least this share of the largest.
 const closing_share = 0.25
 
-// The xs of the runs just before and after the largest jump, if that stands out. A run is shorter
-// than a real level, and is closed by another jump or by an end of the data.
-pub fn suspects(inputs: Inputs, min_inputs: Size) -> List<Range> {
+// A few neighboring inputs that may be dropouts. The xs are in the caller's units.
+pub data Suspect { first_x: F64, last_x: F64 }
+
+pub fn Suspect.covers(self, x: F64) -> Bool { @first_x <= x <= @last_x }
+
+// The fewest inputs that make a real level, which leaves room for bends to follow it.
+pub fn shortest_level(min_inputs: Size) -> Int { 2 * min_inputs }
+
+// The suspects just before and after the largest jump, if that stands out. Each is closed by
+// another jump or by an end of the data.
+pub fn suspects(inputs: Inputs, min_inputs: Size) -> List<Suspect> {
   proved require min_inputs >= 1
 
   count = inputs.count()
@@ -20,15 +28,15 @@ pub fn suspects(inputs: Inputs, min_inputs: Size) -> List<Range> {
 
   closing = closing_share * largest
   jumps = [closing] + inner + [closing]
-  longest = 2 * min_inputs - 1
+  longest = shortest_level(min_inputs) - 1
   (first, last) = (max(split - longest, 0), min(split + longest, count))
   from = first + (jumps[first..split].find_max_by(jump => jump) else never)
   to = split + 1 + (jumps[split + 1..last + 1].find_max_by(jump => jump) else never)
 
-  var runs = List<Range>()
-  if jumps[from] >= closing { runs.push(given_range(inputs, from, split)) }
-  if jumps[to] >= closing { runs.push(given_range(inputs, split, to)) }
-  runs
+  var found = List<Suspect>()
+  if jumps[from] >= closing { found.push(Suspect.of_inputs(inputs, from, split)) }
+  if jumps[to] >= closing { found.push(Suspect.of_inputs(inputs, split, to)) }
+  found
 }
 
 // How far an input's mean is from that of the one before, allowing for their weights.
@@ -42,12 +50,12 @@ fn jump_before(inputs: Inputs, index: Int) -> F64 {
 // How many times the median jump the largest has to be. Bare noise reaches about two thirds of it.
 fn chance_limit(input_count: Size) -> F64 { 2.0 * (2.0 * F64(input_count).ln()).sqrt() }
 
-// The inputs from..to, in the caller's units.
-fn given_range(inputs: Inputs, from: Int, to: Int) -> Range {
+// The inputs from..to.
+fn Suspect.of_inputs(inputs: Inputs, from: Int, to: Int) -> Suspect {
   proved require 0 <= from < to <= inputs.xs.size
 
-  Range {
-    low: inputs.x_scale.restore(inputs.xs[from]),
-    high: inputs.x_scale.restore(inputs.xs[to - 1]),
+  Suspect {
+    first_x: inputs.x_scale.restore(inputs.xs[from]),
+    last_x: inputs.x_scale.restore(inputs.xs[to - 1]),
   }
 }

@@ -2,7 +2,7 @@ import ../bends { Point }
 import ../tests/samples
 
 fn spans(points: List<Point>) -> List<(F64, F64)> {
-  suspects(Inputs.new(points), 3).map(xs => (xs.low, xs.high))
+  suspects(Inputs.new(points), 3).map(suspect => (suspect.first_x, suspect.last_x))
 }
 
 test "noise, a steady slope and a lone input have no jump that stands out" {
@@ -15,7 +15,7 @@ fn outage(first: F64, last: F64) -> List<Point> {
   samples.along(30, 1.0, 1, x => if first <= x <= last { 0.0 } else { 100.0 })
 }
 
-test "a run between two jumps, or between a jump and an end, is a suspect" {
+test "a few inputs between two jumps, or between a jump and an end, are a suspect" {
   (first, last) = each((10.0, 10.0), (10.0, 14.0), (0.0, 4.0), (29.0, 29.0))
   expect spans(outage(first, last)) == [(first, last)]
 }
@@ -25,7 +25,7 @@ test "a real level is no suspect" {
   expect spans(outage(first, last)) == []
 }
 
-test "the runs on both sides of the largest jump are suspects" {
+test "there may be a suspect on each side of the largest jump" {
   var points = outage(2.0, 4.0)
   for i in [0, 1] { points[i].y = 150.0 }
   expect spans(points) == [(0.0, 1.0), (2.0, 4.0)]

@@ -2,6 +2,7 @@
 // at the edge of a step. Such a point is one of a run of neighboring inputs that line up.
 
 import ../bends { Point }
+import ./jumps { shortest_level }
 import ./line { Line }
 import ./others { Others }
 import ./student
@@ -11,6 +12,10 @@ const off_from = 3.0
 
 // How often the points of a straight segment pass as straight.
 const straight_confidence = 0.998
+
+// Each input of a run past the third may add this many times the variance to its line's error.
+// Noise adds about one.
+const input_allowance = 2.0
 
 // A run may curve by this share of its rise, however little noise there is.
 const curve_share = 0.05
@@ -56,7 +61,7 @@ pub fn Runs.explain(self, given: Point) -> Bool {
   index = @inputs.partition_point(input => input.point.x < point.x)
   if not (@inputs.get(index) is some(own) and own.is_off) { return false }
 
-  reach = 2 * @others.min_inputs
+  reach = shortest_level(@others.min_inputs)
   from = max(index - reach, 0)
   var near = copy @inputs[from..min(index + reach + 1, @inputs.size)]
   at = index - from
@@ -70,14 +75,14 @@ pub fn Runs.explain(self, given: Point) -> Bool {
   @has_run(near, if worst < at { at - 1 } else { at })
 }
 
-// A run has the minimum of inputs, if it doesn't jump back to the fit at either end. With twice as
-// many it may, since there's room for bends to follow it.
+// A run has the minimum of inputs, if it doesn't jump back to the fit at either end. One that's as
+// long as a real level may.
 fn Runs.has_run(self, inputs: [Input], at: Int) -> Bool {
   proved require 0 <= at < inputs.size
 
   least = @others.min_inputs
   (lefts, rights) = (sides(inputs, at, -1), sides(inputs, at, 1))
-  for size in [least, 2 * least] {
+  for size in [least, shortest_level(least)] {
     for left_count, left in lefts {
       right = rights.get(size - 1 - left_count) else continue
       (first, last) = (at - left_count, at - left_count + size - 1)
@@ -104,7 +109,10 @@ fn Runs.line_of_run(self, own: Input, left: Side, right: Side, size: Int, width:
   neighbors = left.line.merged(right.line)
   line = neighbors.merged(Line.of_point(x, y, weight))
 
-  noise_error = @others.noise.powi(2) * (@straight_limit.powi(2) + 2.0 * (F64(size) - 3.0))
+  // A line through three inputs has one degree of freedom, so noise leaves it an error of up to t²
+  // variances. Each further input adds another degree, and gets an allowance.
+  variances = @straight_limit.powi(2) + input_allowance * (F64(size) - 3.0)
+  noise_error = @others.noise.powi(2) * variances
   least_weight = min(weight, min(left.least_weight, right.least_weight))
   curve_error = least_weight * (curve_share * line.slope * width).powi(2)
   is_straight = line.error <= max(noise_error, curve_error)

@@ -154,16 +154,16 @@ fn hold_back_doubtful(edit readings: [Reading], others: Others) -> Bool {
   held_count(readings) > held_before
 }
 
-// Holds back the run beside the largest jump that the rest miss most plainly, and returns the fit
-// that they settle on. If that's no better, it changes nothing and returns none.
+// Holds back the suspect beside the largest jump that the rest miss most plainly, and returns the
+// fit that they settle on. If that's no better, it changes nothing and returns none.
 fn set_suspect_aside(edit readings: List<Reading>, others: Others, options: Options) -> Others?
     fails Problem {
   proved require options.min_inputs >= 1
   claim have_same_positions(readings, old readings)
 
   var trials = List<(F64, Set<Size>, Others)>()
-  for xs in jumps.suspects(others.inputs, others.min_inputs) {
-    own = readings.filter(reading => not reading.is_held and xs.has(reading.point.x))
+  for span in jumps.suspects(others.inputs, others.min_inputs) {
+    own = readings.filter(reading => not reading.is_held and span.covers(reading.point.x))
     suspect = positions_of(own)
     refit = fit_of_others(with_held(readings, suspect, true), options) catch _ { continue }
     surprise = own.map(reading => refit.surprise(reading.point)).max() else continue
@@ -181,7 +181,7 @@ fn set_suspect_aside(edit readings: List<Reading>, others: Others, options: Opti
 // Whether the fit without a suspect beats the one with it. The rest would miss the last point after
 // a real bend too, but that point adds little error. So it takes more than a lower noise.
 fn is_better(cleared: Others, before: Others) -> Bool {
-  // Short segments can follow a run of dropouts exactly, but need a bend on each side of a jump.
+  // Short segments can follow dropouts in a row exactly, but need a bend on each side of a jump.
   if cleared.bend_count() + 2 <= before.bend_count() { return true }
 
   keeps_as_many = cleared.inputs.point_count >= before.inputs.point_count

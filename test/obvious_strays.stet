@@ -139,8 +139,8 @@ fn exact_points(edit rng: random.Rng) -> Trial {
   }
 }
 
-// The longest run that isn't a real level, anywhere among readings that have just room to lose it.
-fn run_of_dropouts(edit rng: random.Rng) -> Trial {
+// The longest outage that isn't a real level, anywhere among readings with just room to lose it.
+fn short_outage(edit rng: random.Rng) -> Trial {
   min_inputs = 2 + rng.below(3)
   length = 2 * min_inputs - 1
   count = 4 * length + 4 + rng.below(4)
@@ -160,5 +160,5 @@ fn main() {
   check("two pairs stay", 0.9, drawn(500, two_pairs))
   check("a bunched segment stays", 0.95, drawn(500, bunched_segment))
   check("exact points stay", 0.99, drawn(2000, exact_points))
-  check("just a run of dropouts goes", 0.95, drawn(300, run_of_dropouts))
+  check("just a short outage goes", 0.95, drawn(300, short_outage))
 }
