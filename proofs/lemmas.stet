@@ -2,6 +2,10 @@
 
 part of bends
 
+import ../fitting/inputs { is_rising }
+import ../fitting/model { Knot }
+import ../fitting/scale
+
 // Both calls start with the same fit without a step.
 proof fn step_only_limits(points: [Point], options: Options) {
   claim if fit_all(points, options) succeeds {
