@@ -5,9 +5,8 @@ pub module
 must not panic
 must terminate
 
-part parts/checks, parts/lines, parts/step, proofs/terms, proofs/lemmas
+part parts/checks, parts/lines, parts/step, parts/strays, proofs/terms, proofs/lemmas
 
-import ./fitting/quota
 import ./fitting/screen
 
 // One observation. Weights are relative precisions: a point of weight 4 is taken to be half as
@@ -206,53 +205,7 @@ pub fn fit(points: [Point], options: Options = Options {}) -> Fit fails Problem 
 
   // Strays can't be told if the others are too few or too extreme to be fitted.
   found = screen.strays(points, options) catch _ { return whole }
-
-  var going = quota.allowed(points, found, options)
-  while not going.is_empty() {
-    invariant every position in going { position < points.size and points[position].weight > 0.0 }
-    decreases going.size
-
-    positions = going.sorted()
-    rest = fit_all(without(points, positions), options.without_strays()) catch _ {
-      _ = going.pop()
-      continue
-    }
-
-    // Strays that stay add to the noise, and may leave those that went too close to the lines.
-    far = going.filter(position => rest.is_far_from(points[position]))
-    if far.size == going.size {
-      strays = positions.map(position => Stray { position, miss: rest.miss(points[position]) })
-      prove every position in positions { rest.is_far_from(points[position]) }
-      prove every stray in strays { positions.has(stray.position) }
-      prove identical(kept(points, strays), without(points, positions))
-      return Fit { ..rest, strays, keeps_strays: strays.size < found.size }
-    }
-
-    going = far
-  }
-
-  Fit { ..whole, keeps_strays: not found.is_empty() }
-}
-
-fn Options.without_strays(self) -> Options { Options { ..self, max_strays: 0 } }
-
-fn without(points: [Point], positions: [Size]) -> List<Point> {
-  proved require every position in positions { position < points.size }
-  claim result.size == points.size
-  claim every i, point in points {
-    identical(result[i], if positions.has(i) { Point { ..point, weight: 0.0 } } else { point })
-  }
-
-  var rest = copy points
-  for position in positions { rest[position].weight = 0.0 }
-  rest
-}
-
-fn Fit.miss(self, point: Point) -> F64 { point.y - @predict(point.x) }
-
-fn Fit.is_far_from(self, point: Point) -> Bool {
-  miss = @miss(point)
-  miss.is_finite() and miss.abs() > 3.0 * @noise / point.weight.sqrt()
+  set_aside(points, found, options) else Fit { ..whole, keeps_strays: not found.is_empty() }
 }
 
 // The fitted y at x. Beyond the data, the nearest segment carries on.
