@@ -1,4 +1,12 @@
-// Finds the edges of the knots' ranges.
+// Finds the edges of the knots' ranges. The error has many local minima, so a knot may seem to be
+// at its edge only because of where the others are. Each edge is therefore sought like this:
+//
+// 1. `farthest` picks the rival that already has the knot farthest out.
+// 2. `walk` takes the knot outward a gap or a few at a time, and bisects the step to where it
+//    becomes implausible.
+// 3. `walk_with_restarts` refits just past that edge, and walks on if that's plausible after all.
+// 4. `knot_edge` does all that a second time, if the search for an earlier edge pushed this knot
+//    about as far. The farther of the two edges wins.
 
 part of profile
 
@@ -58,19 +66,23 @@ fn Profile.knot_edge(self, edit reached: List<Chain>, index: Int, side: Side) ->
   claim every rival in reached { is_rival(@model, rival, @best) }
   claim @is_toward(side, index, result)
 
-  earlier_count = reached.size
-  edge = @edge_from(@knot_rivals, edit reached, index, side)
+  var first = @farthest(@knot_rivals, index, side)
+  edge = @walk_with_restarts(edit first, index, side)
 
   // A chain that has moved the knot may lead past the edge by another way, even from a gap short.
-  last_split = reached[reached.size - 1].knots[index].split
-  ahead = reached[..earlier_count].filter(chain => {
+  last_split = first.knots[index].split
+  ahead = reached.filter(chain => {
     split = chain.knots[index].split
     side.sign * (split - @best.knots[index].split) > 1 and side.sign * (split - last_split) >= -1
   })
 
+  reached.push(first)
   if ahead.is_empty() { return edge }
-  second = @edge_from(ahead, edit reached, index, side)
-  if side.is_beyond(second, edge) { second } else { edge }
+
+  var second = @farthest(ahead, index, side)
+  second_edge = @walk_with_restarts(edit second, index, side)
+  reached.push(second)
+  if side.is_beyond(second_edge, edge) { second_edge } else { edge }
 }
 
 // The rival that has a knot farthest to one side, with that knot moved on to its farthest plausible
@@ -99,22 +111,11 @@ fn Profile.farthest(self, rivals: [Chain], index: Int, side: Side) -> Chain {
   @model.chain(knots)
 }
 
-// Takes a knot as far as is plausible, from the farthest of some rivals.
-fn Profile.edge_from(
-  self,
-  rivals: [Chain],
-  edit reached: List<Chain>,
-  index: Int,
-  side: Side,
-) -> F64 {
-  proved require 0 <= index < @best.knots.size
-  proved require every rival in rivals { is_rival(@model, rival, @best) }
-  proved require every rival in reached { is_rival(@model, rival, @best) }
-  claim reached.size > (old reached).size
-    and every rival in reached { is_rival(@model, rival, @best) }
-  claim @is_toward(side, index, result)
+// Walks a plausible chain's knot until a refit just past its edge is implausible too.
+fn Profile.walk_with_restarts(self, edit inside: Chain, index: Int, side: Side) -> F64 {
+  proved require @suits(:knot(index), inside) and @is_toward(side, index, inside.knots[index].x)
+  claim is_rival(@model, inside, @best) and @is_toward(side, index, result)
 
-  var inside = @farthest(rivals, index, side)
   var edge = @walk(edit inside, index, side)
 
   // The place that stopped the walk was judged from an earlier chain, and the last may do better.
@@ -127,7 +128,6 @@ fn Profile.edge_from(
     edge = @walk(edit inside, index, side)
   }
 
-  reached.push(inside)
   edge
 }
 

@@ -1,4 +1,9 @@
-// Finds the edges of the slopes' ranges.
+// Finds the edges of the slopes' ranges. Each edge is sought like this:
+//
+// 1. `most_tilted` picks the rivals that let the segment tilt most with their knots still.
+// 2. From each, `slope_edge` holds the slope ever farther out and refits the rest, and bisects the
+//    step to where that becomes implausible.
+// 3. `widened_by_knot` tries each end of the segment in every gap, for what those refits missed.
 
 part of profile
 
