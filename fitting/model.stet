@@ -46,10 +46,6 @@ pub data Model {
   flat_first: Bool,
   flat_last: Bool,
   hold: Hold = :nothing,
-  // A pattern is ignored if neighboring inputs have less than this share of the error in common.
-  faintest_pattern: F64 = 0.0,
-  // Knots past this many are just added where they help most, which is far quicker than a search.
-  most_searched: Size? = none,
 }
 
 // Whether each knot is in its gap, and each segment has the minimum of inputs. The search and the

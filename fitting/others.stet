@@ -6,13 +6,6 @@ import ./line { Line }
 import ./model { Knot, Model }
 import ./selection
 
-// Chasing a pattern is slow, and one that's fainter than this hardly adds to the noise.
-const faintest_pattern = 0.1
-
-// A full search for two dozen bends takes seconds, and finding the strays takes many fits. They
-// only have to be close enough to measure misses by.
-const most_searched = 5
-
 // A segment of the fit: its inputs from..to, and the anchors of its two neighbors.
 data Piece { from: Int, to: Int, anchors: Line, fixed_slope: F64?, line: Line }
 
@@ -29,8 +22,8 @@ pub type Others {
   claim every knot in @knots { knot.is_in_gap(@inputs.xs) }
   claim every piece in @pieces { 0 <= piece.from <= piece.to <= @inputs.xs.size }
 
-// Fits the points much as `fit` would, but with no ranges. If they have fewer inputs than the
-// minimum, they still get a line.
+// Fits the points as `fit` would, but by a rough search and with no ranges. If they have fewer
+// inputs than the minimum, they still get a line.
 pub fn Others.new(take points: List<Point>, options: Options) -> Others fails Problem {
   proved require options.min_inputs >= 1
   proved require every point in points {
@@ -44,13 +37,12 @@ pub fn Others.new(take points: List<Point>, options: Options) -> Others fails Pr
     min_inputs: min(options.min_inputs, inputs.count()),
     flat_first: options.flat_first,
     flat_last: options.flat_last,
-    faintest_pattern,
-    most_searched,
   }
 
   if not model.has_room_for(0) { fail :too_few_points }
 
-  chains = selection.contenders(model, options.penalty, options.max_bends, options.lookahead)
+  chains =
+    selection.contenders(model, options.penalty, options.max_bends, options.lookahead, :rough)
   chain = selection.best(chains, selection.scores(model, chains, options.penalty))
   knots = copy chain.knots
   (left, right, lines) = (model.left_anchors(knots), model.right_anchors(knots), model.lines(knots))

@@ -5,7 +5,10 @@ import ./model { Chain, Model }
 // Each input's miss is multiplied by the next one's, which is positive where they're on one side.
 // By chance the products would sum to about 0, give or take the root of their sum of squares. That
 // holds even if the noise is uneven, and no few large misses can make a pattern by themselves.
-pub fn is_left_by(model: Model, chain: Chain) -> Bool {
+//
+// A pattern is ignored if neighboring inputs have less than the `faintest` share of the error in
+// common. The mark on a fit ignores none.
+pub fn is_left_by(model: Model, chain: Chain, faintest: F64 = 0.0) -> Bool {
   proved require model.allows(chain.knots)
   claim if chain.error <= model.inputs.error_floor { not result }
 
@@ -24,8 +27,7 @@ pub fn is_left_by(model: Model, chain: Chain) -> Bool {
     squares += product * product
   }
 
-  sum > chance_limit(found.size) * squares.sqrt()
-    and sum * missed_error >= model.faintest_pattern * chain.error
+  sum > chance_limit(found.size) * squares.sqrt() and sum * missed_error >= faintest * chain.error
 }
 
 // How many standard errors independent noise passes about once in 700 times. It's lower for few

@@ -6,6 +6,16 @@ import ./refine { polish, refine }
 import ./scan
 import ./search
 
+// How hard to search. A fit that's returned gets the full effort, which takes seconds for two dozen
+// knots. Finding the strays takes many fits, which only have to be close enough to measure misses
+// by, so those are rough:
+// - They don't chase a pattern that's under `faintest_pattern`, which hardly adds to the noise.
+// - Their knots past `most_searched` are just added where they help most.
+pub table Effort | faintest_pattern: F64 | most_searched: Size? {
+  full           | 0.0                   | none
+  rough          | 0.1                   | 5
+}
+
 // Whether chain i has i knots, which the model allows.
 pub spec fn are_contenders(model: Model, chains: [Chain]) -> Bool {
   every count, chain in chains { chain.knots.size == count and model.allows(chain.knots) }
@@ -13,13 +23,24 @@ pub spec fn are_contenders(model: Model, chains: [Chain]) -> Bool {
 
 // The best chain found for each number of knots from 0 up. It stops when no more are allowed. If
 // the best so far leaves no pattern, it also stops at an exact chain, or once `lookahead` counts in
-// a row have failed to beat that one's score.
-pub fn contenders(model: Model, penalty: F64, max_knots: Int?, lookahead: Int) -> List<Chain> {
+// a row have failed to beat that one's score. A rough effort may stop sooner, and find worse
+// chains.
+pub fn contenders(
+  model: Model,
+  penalty: F64,
+  max_knots: Int?,
+  lookahead: Int,
+  effort: Effort,
+) -> List<Chain> {
   proved require model.min_inputs >= 1 and model.has_room_for(0)
   claim result.size >= 1 and are_contenders(model, result) and model.has_room_for(result.size - 1)
   claim if max_knots == 0 { identical(result, [model.chain([])]) }
   claim if max_knots is some(most) and most >= 0 { result.size <= most + 1 }
-  claim if pattern.is_left_by(model, best(result, scores(model, result, penalty))) {
+  claim if pattern.is_left_by(
+    model,
+    best(result, scores(model, result, penalty)),
+    effort.faintest_pattern,
+  ) {
     not may_try(model, max_knots, result.size)
   }
 
@@ -30,9 +51,9 @@ pub fn contenders(model: Model, penalty: F64, max_knots: Int?, lookahead: Int) -
     fewer = chains[count - 1]
     leader = best(chains, scores(model, chains, penalty))
     is_promising = fewer.error > model.inputs.error_floor and count - leader.knots.size <= lookahead
-    if not (is_promising or pattern.is_left_by(model, leader)) { break }
+    if not (is_promising or pattern.is_left_by(model, leader, effort.faintest_pattern)) { break }
 
-    if count > (model.most_searched else count)
+    if count > (effort.most_searched else count)
         and scan.add_knot(model, fewer.knots) is some(grown) {
       chains.push(polish(model, grown))
     } else {

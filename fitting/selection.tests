@@ -5,7 +5,7 @@ import ./inputs { Inputs }
 fn scores_of(points: [Point], max_knots: Int?, lookahead: Int) -> List<F64> {
   inputs = Inputs.new(points)
   model = Model { inputs, min_inputs: 2, flat_first: false, flat_last: false }
-  scores(model, contenders(model, 2.0, max_knots, lookahead), 2.0)
+  scores(model, contenders(model, 2.0, max_knots, lookahead, :full), 2.0)
 }
 
 test winner {

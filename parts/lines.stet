@@ -48,7 +48,7 @@ fn fit_all(points: [Point], options: Options) -> Fit fails Problem {
   prove inputs.point_count == points.count(point => point.weight > 0.0)
   if not model.has_room_for(0) { fail :too_few_points }
 
-  chains = selection.contenders(model, options.penalty, options.max_bends, options.lookahead)
+  chains = selection.contenders(model, options.penalty, options.max_bends, options.lookahead, :full)
   free = best_fit(model, chains, options.penalty, options.confidence)
   prove if free.leaves_pattern { free.has_tried_all(points, options) } by {
     all_were_tried(free, model, points, options)
