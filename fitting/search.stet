@@ -1,12 +1,10 @@
 // Searches for the best chain with a given number of knots.
 
 import ./combine
+import ./grid
 import ./model { Chain, Knot, Model }
 import ./refine { polish, refine }
 import ./scan
-
-// How many candidates the coarse scan tries for each knot.
-const grid_size = 64
 
 // The best chain that we can find with one knot more than `fewer`. The error has many local minima,
 // so this tries many starts.
@@ -16,7 +14,8 @@ pub fn with_one_more(model: Model, fewer: Chain) -> Chain {
   claim model.allows(result.knots) and result.knots.size == fewer.knots.size + 1
 
   count = fewer.knots.size + 1
-  coarse = combine.best_chains(model, List.filled_by(count, i => grid(model, i, count)))
+  coarse =
+    combine.best_chains(model, List.filled_by(count, i => coarse_candidates(model, i, count)))
   polished = coarse.map(chain => polish(model, chain))
   start = polished.min_by(chain => chain.error) else never
   var best = refine(model, start)
@@ -26,7 +25,7 @@ pub fn with_one_more(model: Model, fewer: Chain) -> Chain {
 
 // Candidates for one knot of `count`, spread evenly by rank over all the places where it may be.
 // Both extremes are among them, so there's always a choice that has room for every knot.
-fn grid(model: Model, index: Int, count: Int) -> List<Knot> {
+fn coarse_candidates(model: Model, index: Int, count: Int) -> List<Knot> {
   proved require 0 <= index < count and model.min_inputs >= 1
   proved require (count + 1) * model.min_inputs <= model.inputs.xs.size
   claim result.size > 0 and result[0].split == (index + 1) * model.min_inputs
@@ -34,14 +33,5 @@ fn grid(model: Model, index: Int, count: Int) -> List<Knot> {
 
   first = (index + 1) * model.min_inputs
   last = model.inputs.count() - (count - index) * model.min_inputs
-  xs = model.inputs.xs
-
-  // Each gap is tried at its start, middle and end, unless that makes too many.
-  place_count = 3 * (last - first + 1)
-  size = min(grid_size, place_count)
-  List.filled_by(size, i => {
-    place = i * (place_count - 1) / (size - 1)
-    split = first + place / 3
-    model.knot_near(split, [xs[split - 1], (xs[split - 1] + xs[split]) / 2.0, xs[split]][place % 3])
-  })
+  grid.spots(last - first + 1).map(spot => spot.knot(model, first + spot.gap))
 }

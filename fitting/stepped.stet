@@ -2,13 +2,11 @@
 // there is, and with several the search is local.
 
 import ./combine
+import ./grid
 import ./model { Chain, Knot }
 import ./multiples { Multiples }
 import ./refine { has_settled, max_rounds }
 import ./scan { Placement, Stretch }
-
-// How many multiples the coarse scan tries for each knot.
-const grid_size = 64
 
 // If rounding several knots adds less than this share to the error, other places aren't searched.
 const negligible_loss = 1e-6
@@ -38,12 +36,12 @@ fn best_chain(multiples: Multiples, free: Chain, roomy: [Knot]) -> Chain {
   proved require multiples.allows(roomy) and 1 <= roomy.size == free.knots.size
   claim is_on(multiples, result, roomy.size)
 
-  var best = settle(multiples, best_near(multiples, free.knots, roomy))
+  var best = nudge(multiples, best_near(multiples, free.knots, roomy))
   if roomy.size > 1 and best.error <= free.error * (1.0 + negligible_loss) { return best }
 
   // The free knots may be near no good multiples, as where two of them would share one.
-  spread = grid(multiples)
-  best.keep_better(settle(multiples, best_among(multiples, roomy.map(knot => [knot] + spread))))
+  spread = coarse_candidates(multiples)
+  best.keep_better(nudge(multiples, best_among(multiples, roomy.map(knot => [knot] + spread))))
 
   for _ in 0..max_rounds {
     invariant is_on(multiples, best, roomy.size)
@@ -51,7 +49,7 @@ fn best_chain(multiples: Multiples, free: Chain, roomy: [Knot]) -> Chain {
     error_before = best.error
     for i in 0..roomy.size {
       moved = add_knot(multiples, best.knots_without(i), best.error) else continue
-      if moved.error < best.error { best = settle(multiples, moved) }
+      if moved.error < best.error { best = nudge(multiples, moved) }
     }
 
     if has_settled(error_before, best.error) { break }
@@ -60,20 +58,14 @@ fn best_chain(multiples: Multiples, free: Chain, roomy: [Knot]) -> Chain {
   best
 }
 
-// Multiples that are spread evenly by rank. Each gap is tried at its start, middle and end, unless
-// that makes too many.
-fn grid(multiples: Multiples) -> List<Knot> {
+// Candidates for any knot, spread evenly by rank over the gaps that hold a multiple.
+fn coarse_candidates(multiples: Multiples) -> List<Knot> {
   claim every knot in result { multiples.allows_place(knot) }
 
-  xs = multiples.model.inputs.xs
-  place_count = 3 * multiples.gaps.size
-  size = min(grid_size, place_count)
   var knots = List<Knot>()
-  for i in 0..size {
-    place = i * (place_count - 1) / (size - 1)
-    split = multiples.gaps[place / 3].split
-    x = [xs[split - 1], (xs[split - 1] + xs[split]) / 2.0, xs[split]][place % 3]
-    if multiples.around(split, x).first() is some(knot) { _ = knots.push_unique(knot) }
+  for spot in grid.spots(multiples.gaps.size) {
+    place = spot.knot(multiples.model, multiples.gaps[spot.gap].split)
+    if multiples.around(place.split, place.x).first() is some(knot) { _ = knots.push_unique(knot) }
   }
 
   knots
@@ -105,7 +97,7 @@ fn best_near(multiples: Multiples, knots: [Knot], roomy: [Knot]) -> Chain {
 }
 
 // Moves all the knots together, by a few multiples at a time.
-fn settle(multiples: Multiples, take start: Chain) -> Chain {
+fn nudge(multiples: Multiples, take start: Chain) -> Chain {
   proved require multiples.allows(start.knots) and start.knots.size >= 1
   claim is_on(multiples, result, (old start).knots.size)
 
