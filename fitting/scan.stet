@@ -37,25 +37,27 @@ pub fn Stretch.around(
   }
 }
 
-// The stretch that a new knot would divide, in one of a chain's segments.
-pub fn Stretch.of_segment(
-  model: Model,
-  knots: [Knot],
-  segment: Int,
-  left_anchor: Line,
-  right_anchor: Line,
-) -> Stretch {
-  proved require 0 <= segment <= knots.size
-
-  (from, to) = model.span(knots, segment)
-  Stretch {
-    from,
-    to,
-    left_anchor,
-    right_anchor,
-    left_slope: model.fixed_slope(segment, knots.size + 1),
-    right_slope: model.fixed_slope(segment + 1, knots.size + 1),
+// For each of a chain's segments, the stretch that a new knot would divide there.
+pub fn stretches(model: Model, knots: [Knot]) -> List<Stretch> {
+  proved require model.allows(knots)
+  claim result.size == knots.size + 1
+  claim every segment, stretch in result {
+    (stretch.from, stretch.to) == model.span(knots, segment)
   }
+
+  left_anchors = model.left_anchors(knots)
+  right_anchors = model.right_anchors(knots)
+  List.filled_by(knots.size + 1, segment => {
+    (from, to) = model.span(knots, segment)
+    Stretch {
+      from,
+      to,
+      left_anchor: left_anchors[segment],
+      right_anchor: right_anchors[segment],
+      left_slope: model.fixed_slope(segment, knots.size + 1),
+      right_slope: model.fixed_slope(segment + 1, knots.size + 1),
+    }
+  })
 }
 
 // The best place in each gap, for the splits first..=last. It takes constant time for each.
@@ -90,31 +92,41 @@ pub fn add_knot(model: Model, take knots: List<Knot>) -> Chain? {
     model.allows(chain.knots) and chain.knots.size == (old knots).size + 1
   }
 
-  left_anchors = model.left_anchors(knots)
-  right_anchors = model.right_anchors(knots)
-  var finalists = List<(Int, Placement)>()
-  for segment in 0..knots.size + 1 {
-    invariant every (at, place) in finalists {
-      0 <= at <= knots.size
-        and place.knot.is_in_gap(model.inputs.xs)
-        and model.span(knots, at).0 + model.min_inputs
-          <= place.knot.split
-          <= model.span(knots, at).1 - model.min_inputs
-    }
+  var finalists = List<Finalist>()
+  for segment, stretch in stretches(model, knots) {
+    invariant every finalist in finalists { finalist.divides(model, knots) }
 
-    stretch =
-      Stretch.of_segment(model, knots, segment, left_anchors[segment], right_anchors[segment])
-    placements = stretch.placements(
-      model.inputs,
-      stretch.from + model.min_inputs,
-      stretch.to - model.min_inputs,
-    )
+    (first, last) = (stretch.from + model.min_inputs, stretch.to - model.min_inputs)
+    placements = stretch.placements(model.inputs, first, last)
     if placements.min_by(placement => placement.error) is some(best) {
-      finalists.push((segment, best))
+      finalists.push(Finalist { segment, placement: best })
     }
   }
 
-  (segment, winner) = try finalists.min_by(((_, placement)) => placement.error)
-  knots.insert(segment, winner.knot)
+  add_best(model, knots, finalists)
+}
+
+// The best place for a new knot in one segment.
+pub data Finalist { segment: Int, placement: Placement }
+
+// Whether the knot is in its segment, and leaves the minimum of inputs on each side.
+pub spec fn Finalist.divides(self, model: Model, knots: [Knot]) -> Bool {
+  0 <= @segment <= knots.size
+    and @placement.knot.is_in_gap(model.inputs.xs)
+    and model.span(knots, @segment).0 + model.min_inputs
+      <= @placement.knot.split
+      <= model.span(knots, @segment).1 - model.min_inputs
+}
+
+// The chain with the best of the finalists added, if there are any.
+pub fn add_best(model: Model, take knots: List<Knot>, finalists: [Finalist]) -> Chain? {
+  proved require model.min_inputs >= 1 and model.allows(knots)
+  proved require every finalist in finalists { finalist.divides(model, knots) }
+  claim if result is some(chain) {
+    model.allows(chain.knots) and chain.knots.size == (old knots).size + 1
+  }
+
+  winner = try finalists.min_by(finalist => finalist.placement.error)
+  knots.insert(winner.segment, winner.placement.knot)
   model.chain(knots)
 }

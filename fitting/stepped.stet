@@ -6,7 +6,7 @@ import ./grid
 import ./model { Chain, Knot }
 import ./multiples { Multiples }
 import ./refine { has_settled, max_rounds }
-import ./scan { Placement, Stretch }
+import ./scan { Finalist, Placement, Stretch }
 
 // If rounding several knots adds less than this share to the error, other places aren't searched.
 const negligible_loss = 1e-6
@@ -48,7 +48,7 @@ fn best_chain(multiples: Multiples, free: Chain, roomy: [Knot]) -> Chain {
 
     error_before = best.error
     for i in 0..roomy.size {
-      moved = add_knot(multiples, best.knots_without(i), best.error) else continue
+      moved = add_multiple(multiples, best.knots_without(i), best.error) else continue
       if moved.error < best.error { best = nudge(multiples, moved) }
     }
 
@@ -112,34 +112,22 @@ fn nudge(multiples: Multiples, take start: Chain) -> Chain {
 }
 
 // Adds a knot at the best of all the multiples. Returns none if none gets the error under the bar.
-fn add_knot(multiples: Multiples, take knots: List<Knot>, bar: F64) -> Chain? {
+fn add_multiple(multiples: Multiples, take knots: List<Knot>, bar: F64) -> Chain? {
   proved require multiples.allows(knots)
   claim if result is some(chain) { is_on(multiples, chain, (old knots).size + 1) }
 
-  model = multiples.model
-  left_anchors = model.left_anchors(knots)
-  right_anchors = model.right_anchors(knots)
-  var winner: (Int, Knot)? = none, least = bar
-  for segment in 0..knots.size + 1 {
-    invariant if winner is some((at, place)) {
-      0 <= at <= knots.size
-        and multiples.allows_place(place)
-        and model.span(knots, at).0 + model.min_inputs
-          <= place.split
-          <= model.span(knots, at).1 - model.min_inputs
+  var finalists = List<Finalist>(), least = bar
+  for segment, stretch in scan.stretches(multiples.model, knots) {
+    invariant every finalist in finalists {
+      finalist.divides(multiples.model, knots) and multiples.allows_place(finalist.placement.knot)
     }
 
-    stretch =
-      Stretch.of_segment(model, knots, segment, left_anchors[segment], right_anchors[segment])
-    if best_place(multiples, stretch, least) is some(best) {
-      winner = (segment, best.knot)
-      least = best.error
-    }
+    placement = best_place(multiples, stretch, least) else continue
+    finalists.push(Finalist { segment, placement })
+    least = placement.error
   }
 
-  (segment, knot) = try winner
-  knots.insert(segment, knot)
-  model.chain(knots)
+  scan.add_best(multiples.model, knots, finalists)
 }
 
 spec fn divides(multiples: Multiples, stretch: Stretch, knot: Knot) -> Bool {

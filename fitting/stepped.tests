@@ -35,7 +35,7 @@ test "a scan of the multiples finds the best by itself, with no start" (seed: u3
   inputs = Inputs.new(points)
   model = Model { inputs, min_inputs: 2, flat_first: flats.first, flat_last: flats.last }
   step = [0.125, 0.5, 2.0][seed % 3]
-  chain = add_knot(Multiples.new(model, step), [], F64.infinity()) else panic("there's room")
+  chain = add_multiple(Multiples.new(model, step), [], F64.infinity()) else panic("there's room")
   found = plain.fit_at(points, [inputs.x_scale.restore(chain.knots[0].x)], flats).error
   expect found.is_near(plain.least_error_on_multiples(points, 1, 2, flats, step), 1e-9 * found)
 }
