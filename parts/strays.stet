@@ -17,6 +17,12 @@ fn set_aside(points: [Point], worst_first: [Size], options: Options) -> Fit? {
 
   claim if result is some(found) { found.keeps_limits(kept(points, found.strays), options) }
   claim if result is some(found) {
+    found.is_bounded_by(
+      fit_all(kept(points, found.strays), options.without_strays().without_step())
+    )
+  }
+
+  claim if result is some(found) {
     found.strays.size <= min(options.max_strays, points.count(point => point.weight > 0.0) / 4)
   }
 
@@ -48,6 +54,7 @@ fn set_aside(points: [Point], worst_first: [Size], options: Options) -> Fit? {
       prove every position in positions { rest.is_far_from(points[position]) }
       prove every stray in strays { positions.has(stray.position) }
       prove identical(kept(points, strays), without(points, positions))
+      proof step_only_limits(kept(points, strays), options.without_strays())
       return Fit { ..rest, strays, keeps_strays: strays.size < worst_first.size }
     }
 
