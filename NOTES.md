@@ -21,6 +21,7 @@ None.
 15. A step never gives the same kept points more bends than they get without one.
 
 ## Other rules
+README.md and its pages in docs/ give the rest.
 - With no bends, the one segment is both first and last, so either flat limit makes the whole fit a constant.
 - Each point of positive weight is one observation, whatever its weight. A number of bends is only tried if it leaves at least one degree of freedom, to measure the noise by.
 - Only a weight's ratio to the lightest counts, to about nine digits. A factor tips about one arbitrary weight in a million over a step of that rounding, and the search may then break a tie the other way. That's the choice that rule 10 exempts.
