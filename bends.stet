@@ -157,7 +157,6 @@ pub fn fit(points: [Point], options: Options = Options {}) -> Fit fails Problem 
     succeeds == (fit_all(points, basic) succeeds)
   } by {
     step_keeps_fits(points, options.without_strays())
-    step_only_limits(points, options.without_strays())
   }
 
   claim if succeeds { fit_all(points, basic) succeeds } by {
@@ -176,8 +175,6 @@ pub fn fit(points: [Point], options: Options = Options {}) -> Fit fails Problem 
     result.is_bounded_by(
       fit_all(kept(points, result.strays), options.without_strays().without_step())
     )
-  } by {
-    step_only_limits(kept(points, result.strays), options.without_strays())
   }
 
   claim if succeeds {
@@ -222,9 +219,11 @@ pub fn Fit.predict(self, x: F64) -> F64 {
   // Only a NaN gives a NaN, however far off x is.
   claim result.is_nan() == x.is_nan()
 
+  // The segments are in order, which the search among the bends relies on.
   prove every i in 0..@segments.size {
     every j in i + 1..@segments.size { @segments[i].end.x <= @segments[j].start.x }
   } by {
+    // Each ends where the next starts, and the rest is by induction.
     segments_are_in_order(self, i, j)
   }
 

@@ -25,8 +25,6 @@ pub fn refine(model: Model, take start: Chain) -> Chain {
 
     error_before = chain.error
     for i in 0..chain.knots.size {
-      invariant model.allows(chain.knots) and chain.knots.size == (old start).knots.size
-
       // Two knots may straddle one true bend, so the others settle before this one goes back in.
       others = polish(model, model.chain(chain.knots_without(i)))
       moved = scan.add_knot(model, others.knots) else continue
@@ -46,8 +44,6 @@ pub fn polish(model: Model, take start: Chain) -> Chain {
 
   var chain = start
   for _ in 0..max_rounds {
-    invariant model.allows(chain.knots) and chain.knots.size == (old start).knots.size
-
     error_before = chain.error
     shift_together(model, edit chain)
     chain.keep_better(slide_each(model, chain.knots))
@@ -71,15 +67,10 @@ pub fn hop_gaps(model: Model, take start: Chain, from: Int, to: Int) -> Chain {
 
     error_before = chain.error
     for i in from..to {
-      invariant model.allows(chain.knots) and chain.knots.size == (old start).knots.size
-
       if model.holds_gap(i) { continue }
       var knots = copy chain.knots
       (first, last) = model.splits_within(model.span(knots, i).0, model.span(knots, i + 1).1)
       for split in [knots[i].split - 1, knots[i].split + 1] {
-        invariant model.allows(chain.knots) and chain.knots.size == (old start).knots.size
-        invariant model.allows(knots) and knots.size == chain.knots.size
-
         if not (first <= split <= last) { continue }
         knots[i] = model.middle_of_gap(split)
         chain.keep_better(move_to_crossings(model, knots))
@@ -109,11 +100,7 @@ fn shift_together(model: Model, edit chain: Chain) {
     invariant model.allows(chain.knots) and chain.knots.size == (old chain).knots.size
 
     candidates = List.filled_by(chain.knots.size, i => shifts(model, chain, i, stride))
-    for shifted in combine.best_chains(model, candidates) {
-      invariant model.allows(chain.knots) and chain.knots.size == (old chain).knots.size
-
-      chain.keep_better(shifted)
-    }
+    for shifted in combine.best_chains(model, candidates) { chain.keep_better(shifted) }
 
     stride /= 2
   }

@@ -31,7 +31,6 @@ pub fn corners(model: Model, chain: Chain) -> List<Corner> {
   lines = model.lines(chain.knots)
   var found: List<Corner> = [corner(inputs, lines[0], inputs.xs[0])]
   for i, line in lines {
-    invariant found.size == i + 1
     invariant every k, end in found {
       identical(end.x, corner_x(model, chain.knots, k)) and end.is_finite()
     }

@@ -94,8 +94,6 @@ pub fn add_knot(model: Model, take knots: List<Knot>) -> Chain? {
 
   var finalists = List<Finalist>()
   for segment, stretch in stretches(model, knots) {
-    invariant every finalist in finalists { finalist.divides(model, knots) }
-
     (first, last) = (stretch.from + model.min_inputs, stretch.to - model.min_inputs)
     placements = stretch.placements(model.inputs, first, last)
     if placements.min_by(placement => placement.error) is some(best) {

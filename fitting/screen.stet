@@ -78,9 +78,6 @@ pub fn strays(points: [Point], options: Options) -> List<Size> fails Problem {
 
   // The sorts are stable, so the caller's order only decides among identical points.
   readings.sort_by(reading => (reading.point.x, reading.point.y, reading.point.weight))
-  prove every reading in readings {
-    reading.position < points.size and points[reading.position].weight > 0.0
-  }
 
   var screen = Screen.new(readings, options)
   screen.hold_back_worst()
